@@ -1,0 +1,21 @@
+# Notes
+
+## Open questions about the spec
+- **How many coordinates does a point have?** A glyph needs two and a camera track three, so both
+  are offered.
+- **Whose arithmetic can a tolerance be too fine for?** We take it to be the package's own, which is
+  F64. If the user's point type is coarser, such as F32 or Int, what it rounds away counts as
+  rounding, and comes on top of the tolerance.
+- **Can a path have several contours?** We take a path to be one unbroken line, so that its length,
+  its dashes and its halves each have one meaning. A glyph is a list of paths.
+
+## Rules that must always hold
+1. A flattened outline never strays from the true curve by more than my tolerance, apart from
+   rounding, and it leaves no part of the curve out.
+2. A tolerance or an accuracy that the arithmetic can't honor is refused. I never get a hang, or an
+   answer that's quietly worse than I asked for.
+3. The two halves of a split trace the original curve, and meet with no gap.
+4. The bounds contain the curve, and touch it on every side.
+5. A length, a distance along a path, or the distance to a nearest point is right to within the
+   accuracy that I asked for, even at a cusp.
+6. Dashes lie on the path, in order, where my pattern puts them.
