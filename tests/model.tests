@@ -1,0 +1,36 @@
+// Slow, plain geometry from the textbook definitions. It only asks the package for a path's
+// control points.
+import bezier
+import ./shapes { Point3, xyz }
+
+// The control points of each segment.
+pub fn curves(path: bezier.Path<Point3>) -> List<List<Point3>> {
+  var all = List<List<Point3>>(), pen = path.start()
+  for segment in path.segments() {
+    controls: List<Point3> = match segment {
+      :line_to(a) => [pen, a]
+      :quadratic_to(a, b) => [pen, a, b]
+      :cubic_to(a, b, c) => [pen, a, b, c]
+    }
+
+    pen = controls[controls.size - 1]
+    all.push(controls)
+  }
+
+  all
+}
+
+// The sum of the control points, weighted by the Bernstein polynomials.
+pub fn point(controls: [Point3], t: F64) -> Point3 {
+  s = 1.0 - t
+  match controls {
+    [a] => a
+    [a, b] => a * s + b * t
+    [a, b, c] => a * (s * s) + b * (2.0 * s * t) + c * (t * t)
+    [a, b, c, d] =>
+      a * (s * s * s) + b * (3.0 * s * s * t) + c * (3.0 * s * t * t) + d * (t * t * t)
+    else => panic("a curve has at most four control points")
+  }
+}
+
+pub fn distance(a: Point3, b: Point3) -> F64 { (a - b).length() }

@@ -1,0 +1,73 @@
+// The paths that the tests share: a few by hand, and a type for generating more.
+import bezier { Position, Segment, Space }
+import vectors { Vec2, Vec3, vec2, vec3 }
+
+pub type Point2 = Vec2<F64>
+pub type Point3 = Vec3<F64>
+
+pub fn xy(x: F64, y: F64) -> Point2 { vec2(x, y) }
+pub fn xyz(x: F64, y: F64, z: F64) -> Point3 { vec3(x, y, z) }
+pub fn at(segment: Int, t: F64) -> Position { Position { segment, t } }
+
+fn x_2d(point: Point2) -> F64 { point.x }
+fn y_2d(point: Point2) -> F64 { point.y }
+fn coordinate(point: Point3, axis: vectors.Axis) -> F64 { point.component(axis) }
+
+pub const plane = Space<Point2>.new_2d(x_2d, y_2d, xy)
+pub const world = Space<Point3>.new_3d(coordinate(_, 0), coordinate(_, 1), coordinate(_, 2), xyz)
+
+// Its top is at (50, 75), and its length is exactly 200.
+pub fn arch() -> bezier.Path<Point2> {
+  plane.path(xy(0, 0), [:cubic_to(xy(0, 100), xy(100, 100), xy(100, 0))])
+}
+
+// Its sides are 10 long.
+pub fn square() -> bezier.Path<Point2> {
+  plane.closed_path(xy(0, 0), [:line_to(xy(10, 0)), :line_to(xy(10, 10)), :line_to(xy(0, 10))])
+}
+
+// Generated points are on a small grid, so that they often coincide or line up, which makes cusps,
+// loops, segments of no length and curves that double back.
+pub type Coordinate = Int where -3 <= it <= 3
+pub data GridPoint { x: Coordinate, y: Coordinate, z: Coordinate }
+pub type Segments = List<Segment<GridPoint>> where it.size <= 4
+
+// The grid's spacing, and how far it is from the origin.
+pub table Frame | unit: F64 | offset: F64 {
+  whole         | 1.0       | 0.0
+  inexact       | 0.1       | 0.7
+  distant       | 1.3       | -1e5
+  tiny          | 1e-80     | 0.0
+  huge          | 3e99      | 0.0
+}
+
+pub data Shape { start: GridPoint, segments: Segments, is_closed: Bool, is_3d: Bool, frame: Frame }
+
+pub fn Shape.place(self, point: GridPoint) -> Point3 {
+  on_grid = xyz(F64(point.x), F64(point.y), if @is_3d { F64(point.z) } else { 0.0 })
+  on_grid * @frame.unit + xyz(@frame.offset, @frame.offset, 0)
+}
+
+pub fn Shape.path(self) -> bezier.Path<Point3> {
+  var segments = List<Segment<Point3>>()
+  for segment in @segments {
+    segments.push(match segment {
+      :line_to(a) => :line_to(@place(a))
+      :quadratic_to(a, b) => :quadratic_to(@place(a), @place(b))
+      :cubic_to(a, b, c) => :cubic_to(@place(a), @place(b), @place(c))
+    })
+  }
+
+  start = @place(@start)
+  if @is_closed { world.closed_path(start, segments) } else { world.path(start, segments) }
+}
+
+// What the tests allow for rounding, in both the package and the model.
+pub fn Shape.rounding(self) -> F64 { 2e-14 * (3.0 * @frame.unit + @frame.offset.abs()) }
+
+// A generated position, for a path of any size.
+pub data Place { segment: u8, twelfths: u8 }
+
+pub fn Place.on(self, path: bezier.Path<Point3>) -> Position {
+  at(Int(@segment) % path.segment_count(), F64(@twelfths % 13) / 12.0)
+}
