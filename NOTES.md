@@ -19,3 +19,8 @@
 5. A length, a distance along a path, or the distance to a nearest point is right to within the
    accuracy that I asked for, even at a cusp.
 6. Dashes lie on the path, in order, where my pattern puts them.
+
+## Other rules that a user would notice
+- The end of one segment and the start of the next are the same place. A cut there leaves no stub,
+  and a section from one to the other is a dot.
+- A split at either end of a path gives a dot and the whole path.

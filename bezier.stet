@@ -132,3 +132,27 @@ pub fn Path.point_at(self, position: Position) -> Point fails BadPosition {
   @chain.check(position)
   @space.build(@chain.point_at(position))
 }
+
+// Cuts the path into the open paths before and after a position. They meet exactly at its point.
+pub fn Path.split(self, position: Position) -> (Path<Point>, Path<Point>) fails BadPosition {
+  @chain.check(position)
+  (before, after) = @chain.split(position)
+  (Path { space: @space, chain: before }, Path { space: @space, chain: after })
+}
+
+// A section of an open path was asked to end before it starts.
+pub data BackwardSection {}
+
+BackwardSection is Shown {
+  fn text(self) -> Text { "a section of an open path can't end before it starts" }
+}
+
+// Returns the open path from one position forward to another. On a closed path, the end may come
+// before the start, and then the section passes through the path's own start.
+pub fn Path.section(self, start: Position, end: Position) -> Path<Point>
+    fails BadPosition | BackwardSection {
+  @chain.check(start)
+  @chain.check(end)
+  if end.is_before(start) and not @chain.is_closed { fail BackwardSection {} }
+  Path { space: @space, chain: @chain.section(start, end) }
+}

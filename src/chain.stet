@@ -6,6 +6,12 @@ pub data Chain { curves: List<Curve>, is_closed: Bool } where curves.size > 0
 // A place on a path: a segment's index, and that segment's parameter, from 0 to 1.
 pub data Position { segment: Int, t: F64 }
 
+// The end of one segment and the start of the next are the same place, so neither comes first.
+pub fn Position.is_before(self, other: Position) -> Bool {
+  if @segment >= other.segment { return @segment == other.segment and @t < other.t }
+  not (@segment + 1 == other.segment and @t == 1.0 and other.t == 0.0)
+}
+
 // The path has no such segment, or t isn't between 0 and 1.
 pub data BadPosition { position: Position }
 
@@ -32,4 +38,58 @@ pub fn Chain.point_at(self, position: Position) -> Vector {
   require @has(position)
 
   @curves[position.segment].point_at(position.t)
+}
+
+// A cut at a joint goes between its two curves, so that neither half gets a stub of no length.
+pub fn Chain.split(self, position: Position) -> (Chain, Chain) {
+  require @has(position)
+
+  Position { segment, t } = position
+  if t == 0.0 and segment > 0 { return @split_before(segment) }
+  if t == 1.0 and segment + 1 < @curves.size { return @split_before(segment + 1) }
+
+  (before, after) = @curves[segment].split(t)
+  var first = copy @curves[..=segment], second = copy @curves[segment..]
+  first[segment] = before
+  second[0] = after
+  (open(first), open(second))
+}
+
+fn Chain.split_before(self, segment: Int) -> (Chain, Chain) {
+  require 0 < segment < @curves.size
+
+  (open(@curves[..segment]), open(@curves[segment..]))
+}
+
+// The part from one position forward to another. If the second comes first, the part goes on past
+// the end, and round from the start.
+pub fn Chain.section(self, start: Position, end: Position) -> Chain {
+  require @has(start), @has(end), @is_closed or not end.is_before(start)
+
+  var curves = List<Curve>()
+  if end.is_before(start) {
+    @add_section(edit curves, start, Position { segment: @curves.size - 1, t: 1.0 })
+    @add_section(edit curves, Position { segment: 0, t: 0.0 }, end)
+  } else {
+    @add_section(edit curves, start, end)
+  }
+
+  if curves.is_empty() { curves.push(:line(@point_at(start), @point_at(start))) }
+  open(curves)
+}
+
+fn Chain.add_section(self, edit curves: List<Curve>, start: Position, end: Position) {
+  require @has(start), @has(end)
+
+  for segment in start.segment..=end.segment {
+    low = if segment == start.segment { start.t } else { 0.0 }
+    high = if segment == end.segment { end.t } else { 1.0 }
+    if low < high { curves.push(@curves[segment].section(low, high)) }
+  }
+}
+
+fn open(take curves: List<Curve>) -> Chain {
+  require curves.size > 0
+
+  Chain { curves, is_closed: false }
 }

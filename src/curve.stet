@@ -30,6 +30,41 @@ pub fn Curve.point_at(self, t: F64) -> Vector {
   }
 }
 
+// The parts before and after t.
+pub fn Curve.split(self, t: F64) -> (Curve, Curve) {
+  match self {
+    :line(a, b) => {
+      cut = mix(a, b, t)
+      (:line(a, cut), :line(cut, b))
+    }
+    :quadratic(a, b, c) => {
+      (ab, bc) = (mix(a, b, t), mix(b, c, t))
+      cut = mix(ab, bc, t)
+      (:quadratic(a, ab, cut), :quadratic(cut, bc, c))
+    }
+    :cubic(a, b, c, d) => {
+      (ab, bc, cd) = (mix(a, b, t), mix(b, c, t), mix(c, d, t))
+      (abc, bcd) = (mix(ab, bc, t), mix(bc, cd, t))
+      cut = mix(abc, bcd, t)
+      (:cubic(a, ab, abc, cut), :cubic(cut, bcd, cd, d))
+    }
+  }
+}
+
+// The part from t = low to t = high. Each control point comes straight from this curve's, by
+// blossoming. Splitting twice would need a division, and wouldn't end exactly at point_at(high).
+pub fn Curve.section(self, low: F64, high: F64) -> Curve {
+  (start, end) = (@point_at(low), @point_at(high))
+  match self {
+    :line(_, _) => :line(start, end)
+    :quadratic(a, b, c) => :quadratic(start, mix_twice(a, b, c, low, high), end)
+    :cubic(a, b, c, d) => {
+      (ab, bc, cd) = (mix(a, b, low), mix(b, c, low), mix(c, d, low))
+      :cubic(start, mix_twice(ab, bc, cd, low, high), mix_twice(ab, bc, cd, high, high), end)
+    }
+  }
+}
+
 // The point that's the fraction t of the way from a to b. This form is exact at both ends, and for
 // any coordinate that a and b share, so joints stay closed and level lines stay level.
 pub fn mix(a: Vector, b: Vector, t: F64) -> Vector {
