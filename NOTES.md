@@ -24,3 +24,4 @@
 - The end of one segment and the start of the next are the same place. A cut there leaves no stub,
   and a section from one to the other is a dot.
 - A split at either end of a path gives a dot and the whole path.
+- A segment of no length has the direction of the next segment that has one, or else of the last.

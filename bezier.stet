@@ -10,6 +10,7 @@ import vectors { vec3 }
 import ./src/chain { Chain }
 import ./src/curve { Curve, Vector }
 import ./src/precision
+import ./src/velocity
 
 pub type Position = chain.Position
 pub type BadPosition = chain.BadPosition
@@ -131,6 +132,17 @@ fn Space.segment(self, of: Curve) -> Segment<Point> {
 pub fn Path.point_at(self, position: Position) -> Point fails BadPosition {
   @chain.check(position)
   @space.build(@chain.point_at(position))
+}
+
+// A vector of length 1, whose z is 0 in 2D. It isn't one of your points, which might round it away.
+pub data Direction { x: F64, y: F64, z: F64 }
+
+// Returns the direction of travel, or none if the whole path is a single point. At a cusp, it's the
+// direction in which the curve leaves, and at a segment's end, the one in which it arrives.
+pub fn Path.direction_at(self, position: Position) -> Direction? fails BadPosition {
+  @chain.check(position)
+  tangent = try velocity.direction_at(@chain, position)
+  Direction { x: tangent.x, y: tangent.y, z: tangent.z }
 }
 
 // Cuts the path into the open paths before and after a position. They meet exactly at its point.

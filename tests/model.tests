@@ -34,3 +34,9 @@ pub fn point(controls: [Point3], t: F64) -> Point3 {
 }
 
 pub fn distance(a: Point3, b: Point3) -> F64 { (a - b).length() }
+
+// A curve's derivative is a Bézier curve of one degree less.
+pub fn derivative(controls: [Point3]) -> List<Point3> {
+  degree = controls.size - 1
+  List.filled_by(degree, i => (controls[i + 1] - controls[i]) * F64(degree))
+}

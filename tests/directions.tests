@@ -1,0 +1,58 @@
+import bezier { BadPosition, Direction }
+import ./model
+import ./shapes { Place, Shape, arch, at, plane, square, xy, xyz }
+
+fn is_toward(direction: Direction?, x: F64, y: F64) -> Bool {
+  direction is some(d) and d.x.is_near(x, 1e-9) and d.y.is_near(y, 1e-9) and d.z == 0.0
+}
+
+test "an arch goes up, across and down" {
+  expect is_toward(arch().direction_at(at(0, 0)), 0, 1)
+  expect is_toward(arch().direction_at(at(0, 0.5)), 1, 0)
+  expect is_toward(arch().direction_at(at(0, 1)), 0, -1)
+  expect arch().direction_at(at(0, 2)) fails BadPosition { .. }
+}
+
+test "a corner has the direction of the segment that's named" {
+  expect is_toward(square().direction_at(at(0, 1)), 1, 0)
+  expect is_toward(square().direction_at(at(1, 0)), 0, 1)
+}
+
+test "control points that sit on an end don't lose the direction" {
+  (start, end) = (xy(0.1, 0.2), xy(0.4, 0.6))
+  (first, second) = each((start, end), (start, start), (end, end))
+  line = plane.path(start, [:cubic_to(first, second, end)])
+  t = each(0.0, 1e-16, 1.0 - 1e-16, 1.0)
+  expect is_toward(line.direction_at(at(0, t)), 0.6, 0.8)
+}
+
+test "a cusp has the direction in which the curve leaves it" {
+  spike = plane.path(xy(0, 0), [:cubic_to(xy(1, 1), xy(0, 1), xy(1, 0))])
+  expect is_toward(spike.direction_at(at(0, 0.5)), 0, -1)
+
+  // This one turns back at t = 1/3, which no F64 hits exactly.
+  hairpin = plane.path(xy(0, 0), [:quadratic_to(xy(0.1, 0), xy(-0.1, 0))])
+  expect is_toward(hairpin.direction_at(at(0, 1.0 / 3.0)), -1, 0)
+}
+
+test "a segment of no length takes a neighbor's direction" {
+  path =
+    plane.path(xy(0, 0), [:line_to(xy(0, 0)), :line_to(xy(0, 1e-300)), :line_to(xy(0, 1e-300))])
+  expect is_toward(path.direction_at(at(each(0, 1, 2), 0.5)), 0, 1)
+  expect plane.path(xy(1, 1), []).direction_at(at(0, 0)) is none
+}
+
+test "a direction is the derivative, scaled to 1" (shape: Shape, place: Place) {
+  path = shape.path()
+  curves = model.curves(path)
+  position = place.on(path)
+  direction = path.direction_at(position) else {
+    expect curves.all(controls => controls.all(point => point == path.start()))
+    return
+  }
+
+  tangent = xyz(direction.x, direction.y, direction.z)
+  velocity = model.point(model.derivative(curves[position.segment]), position.t)
+  expect tangent.length().is_near(1.0, 1e-15)
+  expect model.distance(tangent * velocity.length(), velocity) <= 10.0 * shape.rounding()
+}
