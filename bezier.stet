@@ -7,6 +7,7 @@ pub module
 must only panic explicitly
 
 import vectors { vec3 }
+import ./src/bounds
 import ./src/chain { Chain }
 import ./src/curve { Curve, Vector }
 import ./src/precision
@@ -167,4 +168,14 @@ pub fn Path.section(self, start: Position, end: Position) -> Path<Point>
   @chain.check(end)
   if end.is_before(start) and not @chain.is_closed { fail BackwardSection {} }
   Path { space: @space, chain: @chain.section(start, end) }
+}
+
+// The lowest and the highest corner of a box whose sides run along the axes.
+pub data Bounds<Point: Owned> { min: Point, max: Point }
+
+// Returns the smallest box that holds the path. A side that a curve bulges out to is rounded
+// outward, by about 1e-14 of that curve's coordinates, so that no computed point falls outside.
+pub fn Path.bounds(self) -> Bounds<Point> {
+  extent = bounds.of_chain(@chain)
+  Bounds { min: @space.build(extent.min), max: @space.build(extent.max) }
 }

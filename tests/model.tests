@@ -40,3 +40,24 @@ pub fn derivative(controls: [Point3]) -> List<Point3> {
   degree = controls.size - 1
   List.filled_by(degree, i => (controls[i + 1] - controls[i]) * F64(degree))
 }
+
+// The least value of a function of t. It scans 0 to 1, and closes in on every dip that it passes.
+pub fn least(f: fn(F64) -> F64) -> F64 {
+  steps = 48
+  values = List.filled_by(steps + 1, i => f(F64(i) / F64(steps)))
+  var best = values[0]
+  for i in 0..=steps {
+    (before, after) = (max(i - 1, 0), min(i + 1, steps))
+    if (i > 0 and values[before] <= values[i]) or values[after] < values[i] { continue }
+
+    var low = F64(before) / F64(steps), high = F64(after) / F64(steps)
+    for _ in 0..90 {
+      (left, right) = (low + (high - low) / 3.0, high - (high - low) / 3.0)
+      if f(left) < f(right) { high = right } else { low = left }
+    }
+
+    best = min(best, min(values[i], f(low)))
+  }
+
+  best
+}
