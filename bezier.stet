@@ -10,12 +10,14 @@ import vectors { vec3 }
 import ./src/bounds
 import ./src/chain { Chain }
 import ./src/curve { Curve, Vector }
+import ./src/flattening
 import ./src/precision
 import ./src/velocity
 
 pub type Position = chain.Position
 pub type BadPosition = chain.BadPosition
 pub type BadCoordinate = precision.BadCoordinate
+pub type TooFine = precision.TooFine
 
 // How to read the coordinates of your point type, and how to build a point from them.
 pub type Space<Point: Owned> { read: fn(Point) -> Vector, build: fn(Vector) -> Point }
@@ -178,4 +180,12 @@ pub data Bounds<Point: Owned> { min: Point, max: Point }
 pub fn Path.bounds(self) -> Bounds<Point> {
   extent = bounds.of_chain(@chain)
   Bounds { min: @space.build(extent.min), max: @space.build(extent.max) }
+}
+
+// Returns the corners of a polyline that's within the tolerance of the path. It has every joint,
+// and runs from the start to the end, so a closed path's first point is repeated as its last.
+//
+// A tolerance is refused if it's less than 1e-12 of the path's largest coordinate, or than 1e-100.
+pub fn Path.flatten(self, tolerance: F64) -> List<Point> fails TooFine {
+  flattening.flatten(@chain, tolerance).map(corner => @space.build(corner))
 }

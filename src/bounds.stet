@@ -71,3 +71,14 @@ fn roots(a: F64, b: F64, c: F64) -> [F64; 2] {
   q = -0.5 * (scaled_b + discriminant.sqrt().copysign(scaled_b))
   [q / scaled_a, scaled_c / q]
 }
+
+// The size of the largest coordinate of any control point, which sets how coarse rounding is.
+pub fn largest_coordinate(chain: Chain) -> F64 {
+  var largest = 0.0
+  for curve in chain.curves {
+    hull = of_controls(curve)
+    largest = max(largest, hull.min.abs().max(hull.max.abs()).max_abs_component())
+  }
+
+  largest
+}

@@ -76,3 +76,10 @@ pub fn mix(a: Vector, b: Vector, t: F64) -> Vector {
 fn mix_twice(a: Vector, b: Vector, c: Vector, first: F64, second: F64) -> Vector {
   mix(mix(a, b, first), mix(b, c, first), second)
 }
+
+// How far along the line from start to end it comes closest to a point, from 0 to 1.
+pub fn fraction_along(point: Vector, start: Vector, end: Vector) -> F64 {
+  along = (point - start).dot(end - start)
+  whole = (end - start).length_squared()
+  if along <= 0.0 { 0.0 } else if along < whole { along / whole } else { 1.0 }
+}

@@ -17,3 +17,24 @@ pub fn check_coordinate(value: F64) fails BadCoordinate {
 
   if not (value.abs() <= max_coordinate) { fail BadCoordinate { value } }
 }
+
+// A tolerance or an accuracy is finer than the arithmetic can honor, or isn't a positive number.
+// The same call would accept `finest`.
+pub data TooFine { requested: F64, finest: F64 }
+
+TooFine is Shown {
+  fn text(self) -> Text {
+    "this path can't be worked to within {@requested}, only to {@finest}"
+  }
+}
+
+// The finest tolerance for work on numbers up to this size. An F64 has about 16 digits, and asking
+// for just 12 keeps rounding to a small part of the tolerance, so that subdividing always ends.
+// The fixed floor keeps a tolerance's square from underflowing.
+pub fn finest(size: F64) -> F64 { max(size * 1e-12, 1e-100) }
+
+pub fn check_tolerance(requested: F64, size: F64) fails TooFine {
+  claim succeeds == (requested >= size * 1e-12 and requested >= 1e-100)
+
+  if not (requested >= finest(size)) { fail TooFine { requested, finest: finest(size) } }
+}

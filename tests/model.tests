@@ -61,3 +61,13 @@ pub fn least(f: fn(F64) -> F64) -> F64 {
 
   best
 }
+
+pub fn distance_to_curve(from: Point3, controls: [Point3]) -> F64 {
+  least(t => distance(from, point(controls, t)))
+}
+
+pub fn distance_to_edge(from: Point3, a: Point3, b: Point3) -> F64 {
+  is_beside = (from - a).dot(b - a) > 0.0 and (from - b).dot(a - b) > 0.0
+  if not is_beside { return min(distance(from, a), distance(from, b)) }
+  (from - a).cross((b - a) * (1.0 / distance(a, b))).length()
+}
