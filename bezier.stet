@@ -7,6 +7,7 @@ pub module
 must only panic explicitly
 
 import vectors { vec3 }
+import ./src/arc_length
 import ./src/bounds
 import ./src/chain { Chain }
 import ./src/curve { Curve, Vector }
@@ -188,4 +189,12 @@ pub fn Path.bounds(self) -> Bounds<Point> {
 // A tolerance is refused if it's less than 1e-12 of the path's largest coordinate, or than 1e-100.
 pub fn Path.flatten(self, tolerance: F64) -> List<Point> fails TooFine {
   flattening.flatten(@chain, tolerance).map(corner => @space.build(corner))
+}
+
+// Returns the path's length, to within the accuracy.
+//
+// An accuracy is refused if it's less than 1e-12 of the path's largest coordinate or of the length
+// of the polyline through its control points, or less than 1e-100.
+pub fn Path.length(self, accuracy: F64) -> F64 fails TooFine {
+  arc_length.measure(@chain, accuracy).length
 }

@@ -21,6 +21,15 @@ pub fn Curve.end(self) -> Vector {
   }
 }
 
+// The length of the polyline through the control points, which the curve's own never exceeds.
+pub fn Curve.polygon_length(self) -> F64 {
+  match self {
+    :line(a, b) => (b - a).length()
+    :quadratic(a, b, c) => (b - a).length() + (c - b).length()
+    :cubic(a, b, c, d) => (b - a).length() + (c - b).length() + (d - c).length()
+  }
+}
+
 // De Casteljau's algorithm, which never leaves the box around the control points.
 pub fn Curve.point_at(self, t: F64) -> Vector {
   match self {

@@ -20,6 +20,10 @@ pub fn Velocity.of(curve: Curve) -> Velocity {
   }
 }
 
+pub fn Velocity.is_constant(self) -> Bool {
+  @linear == Vector.zero() and @quadratic == Vector.zero()
+}
+
 pub fn Velocity.at(self, t: F64) -> Vector { @constant + (@linear + @quadratic * t) * t }
 pub fn Velocity.acceleration_at(self, t: F64) -> Vector { @linear + @quadratic * (2.0 * t) }
 

@@ -41,11 +41,18 @@ pub fn derivative(controls: [Point3]) -> List<Point3> {
   List.filled_by(degree, i => (controls[i + 1] - controls[i]) * F64(degree))
 }
 
-// The least value of a function of t. It scans 0 to 1, and closes in on every dip that it passes.
+// The least value of a function of t, from 0 to 1.
 pub fn least(f: fn(F64) -> F64) -> F64 {
+  var best = min(f(0.0), f(1.0))
+  for t in dips(f) { best = min(best, f(t)) }
+  best
+}
+
+// Scans t from 0 to 1, and closes in on every local minimum that it passes.
+fn dips(f: fn(F64) -> F64) -> List<F64> {
   steps = 48
   values = List.filled_by(steps + 1, i => f(F64(i) / F64(steps)))
-  var best = values[0]
+  var found = List<F64>()
   for i in 0..=steps {
     (before, after) = (max(i - 1, 0), min(i + 1, steps))
     if (i > 0 and values[before] <= values[i]) or values[after] < values[i] { continue }
@@ -56,10 +63,10 @@ pub fn least(f: fn(F64) -> F64) -> F64 {
       if f(left) < f(right) { high = right } else { low = left }
     }
 
-    best = min(best, min(values[i], f(low)))
+    found.push(low)
   }
 
-  best
+  found
 }
 
 pub fn distance_to_curve(from: Point3, controls: [Point3]) -> F64 {
@@ -70,4 +77,32 @@ pub fn distance_to_edge(from: Point3, a: Point3, b: Point3) -> F64 {
   is_beside = (from - a).dot(b - a) > 0.0 and (from - b).dot(a - b) > 0.0
   if not is_beside { return min(distance(from, a), distance(from, b)) }
   (from - a).cross((b - a) * (1.0 / distance(a, b))).length()
+}
+
+// The arc length, by Simpson's rule. It stops at each dip in the speed, so that a cusp is always at
+// the end of a stretch.
+pub fn length(controls: [Point3], low: F64 = 0.0, high: F64 = 1.0) -> F64 {
+  velocity = derivative(controls)
+  var total = 0.0, from = low
+  for stop in dips(t => point(velocity, t).length()) + [high] {
+    if not (from < stop <= high) { continue }
+    total += simpson(velocity, from, stop)
+    from = stop
+  }
+
+  total
+}
+
+fn simpson(velocity: [Point3], low: F64, high: F64) -> F64 {
+  steps = 1000
+  var sum = 0.0
+  for i in 0..=steps {
+    // The steps crowd toward both ends, where the speed may bend sharply.
+    u = F64(i) / F64(steps)
+    t = low + (high - low) * u * u * (3.0 - 2.0 * u)
+    weight = if i == 0 or i == steps { 1.0 } else if i % 2 == 1 { 4.0 } else { 2.0 }
+    sum += weight * point(velocity, t).length() * 6.0 * u * (1.0 - u)
+  }
+
+  sum * (high - low) / F64(3 * steps)
 }

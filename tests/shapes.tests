@@ -77,3 +77,10 @@ pub fn offered<T>(call: fn() -> T fails TooFine | BadCoordinate) -> F64? {
   _ = call() catch TooFine(refusal) { return refusal.finest }
   none
 }
+
+// A generated accuracy, in units of a shape's grid.
+pub table Accuracy | units: F64 {
+  rough            | 0.5
+  fair             | 1e-3
+  fine             | 1e-6
+}
