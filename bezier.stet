@@ -7,7 +7,7 @@ pub module
 must only panic explicitly
 
 import vectors { vec3 }
-import ./src/arc_length
+import ./src/arc_length { Measured }
 import ./src/bounds
 import ./src/chain { Chain }
 import ./src/curve { Curve, Vector }
@@ -141,12 +141,15 @@ pub fn Path.point_at(self, position: Position) -> Point fails BadPosition {
 // A vector of length 1, whose z is 0 in 2D. It isn't one of your points, which might round it away.
 pub data Direction { x: F64, y: F64, z: F64 }
 
+fn Direction.of(tangent: Vector) -> Direction {
+  Direction { x: tangent.x, y: tangent.y, z: tangent.z }
+}
+
 // Returns the direction of travel, or none if the whole path is a single point. At a cusp, it's the
 // direction in which the curve leaves, and at a segment's end, the one in which it arrives.
 pub fn Path.direction_at(self, position: Position) -> Direction? fails BadPosition {
   @chain.check(position)
-  tangent = try velocity.direction_at(@chain, position)
-  Direction { x: tangent.x, y: tangent.y, z: tangent.z }
+  velocity.direction_at(@chain, position).map(Direction.of)
 }
 
 // Cuts the path into the open paths before and after a position. They meet exactly at its point.
@@ -197,4 +200,63 @@ pub fn Path.flatten(self, tolerance: F64) -> List<Point> fails TooFine {
 // of the polyline through its control points, or less than 1e-100.
 pub fn Path.length(self, accuracy: F64) -> F64 fails TooFine {
   arc_length.measure(@chain, accuracy).length
+}
+
+// A path that has been measured, so that places on it can be found by their distance along it. Make
+// one once and keep it, since each lookup is then only a binary search and a few steps of solving.
+pub type Ruler<Point: Owned> { space: Space<Point>, measured: Measured }
+
+// Every distance that the ruler takes or gives is right to within the accuracy, which is refused
+// when it would be for `length`.
+pub fn Path.ruler(self, accuracy: F64) -> Ruler<Point> fails TooFine {
+  Ruler { space: @space, measured: arc_length.measure(@chain, accuracy) }
+}
+
+pub fn Ruler.length(self) -> F64 { @measured.length }
+
+// A distance is NaN or infinite.
+pub data BadDistance { value: F64 }
+
+BadDistance is Shown {
+  fn text(self) -> Text {
+    "a distance along a path has to be finite, and {@value} isn't"
+  }
+}
+
+// Returns the place that's this far from the start. A distance that's negative or more than the
+// length goes on round a closed path, and stops at the end of an open one.
+pub fn Ruler.position_at(self, distance: F64) -> Position fails BadDistance {
+  if not distance.is_finite() { fail BadDistance { value: distance } }
+
+  length = @measured.length
+  is_another_lap = @measured.chain.is_closed and length > 0.0 and not (0.0 <= distance <= length)
+  @measured.position_at(
+    if is_another_lap { distance.floor_mod(length) } else { distance.clamp(0.0, length) }
+  )
+}
+
+// Returns the point at position_at(distance).
+pub fn Ruler.point_at(self, distance: F64) -> Point fails BadDistance {
+  @space.build(@measured.chain.point_at(@position_at(distance)))
+}
+
+// Returns the direction at position_at(distance), or none if the whole path is a single point.
+pub fn Ruler.direction_at(self, distance: F64) -> Direction? fails BadDistance {
+  velocity.direction_at(@measured.chain, @position_at(distance)).map(Direction.of)
+}
+
+// Returns how far a position is from the start, along the path.
+pub fn Ruler.distance_at(self, position: Position) -> F64 fails BadPosition {
+  @measured.chain.check(position)
+  @measured.distance_at(position)
+}
+
+// Returns points that are evenly spaced along the path, beginning with its start. On an open path,
+// the last of two or more is its end. On a closed one, the last is one step short of the start.
+pub fn Ruler.sample(self, count: Size) -> List<Point> {
+  steps = if @measured.chain.is_closed { count } else { count - 1 }
+  List.filled_by(count, i => {
+    distance = if i == 0 { 0.0 } else { @measured.length * (F64(i) / F64(steps)) }
+    @space.build(@measured.chain.point_at(@measured.position_at(distance)))
+  })
 }

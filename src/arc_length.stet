@@ -1,7 +1,7 @@
 // Measures a chain, by dividing it into spans that are each smooth enough to integrate in one go.
 import math
 import ./bounds
-import ./chain { Chain }
+import ./chain { Chain, Position }
 import ./precision { TooFine }
 import ./quadrature
 import ./velocity { Velocity }
@@ -64,4 +64,58 @@ fn add_cuts(
   middle = (low + high) / 2.0
   add_cuts(edit cuts, velocity, low, middle, allowed_error, halvings_left - 1)
   add_cuts(edit cuts, velocity, middle, high, allowed_error, halvings_left - 1)
+}
+
+// The inverse of position_at.
+pub fn Measured.distance_at(self, position: Position) -> F64 {
+  require @chain.has(position)
+
+  Position { segment, t } = position
+  index = @spans.partition_point(span => {
+    span.segment < segment or (span.segment == segment and span.high < t)
+  })
+
+  span = @spans.get(index) else panic("the spans cover the chain")
+  if t == span.high { return span.end }
+  min(span.start + quadrature.length(@velocity(span), span.low, t), span.end)
+}
+
+// Returns the place that's this far along the chain.
+pub fn Measured.position_at(self, distance: F64) -> Position {
+  require 0.0 <= distance <= @length
+
+  if distance == 0.0 { return Position { segment: 0, t: 0.0 } }
+  if distance == @length { return Position { segment: @chain.curves.size - 1, t: 1.0 } }
+
+  index = @spans.partition_point(span => span.end < distance)
+  span = @spans.get(index) else panic("the last span ends at the length")
+  Position { segment: span.segment, t: solve(@velocity(span), span, distance) }
+}
+
+fn Measured.velocity(self, span: Span) -> Velocity {
+  Velocity.of(@chain.curves.get(span.segment) else panic("a span is on one of the curves"))
+}
+
+// Newton's method usually takes three or four steps. If it stalls, as it may beside a cusp, there
+// are enough bisections after it to use up an F64's digits.
+const newton_steps = 10
+const bisection_steps = 54
+
+// Finds the t at which a span reaches a distance. It works to the limit of rounding, whatever the
+// accuracy, so that a steady change in distance gives motion with no jitter.
+fn solve(velocity: Velocity, span: Span, distance: F64) -> F64 {
+  if distance == span.end { return span.high }
+
+  var low = span.low, high = span.high
+  var t = low + (high - low) * ((distance - span.start) / (span.end - span.start))
+  for step in 0..newton_steps + bisection_steps {
+    excess = quadrature.length(velocity, span.low, t) - (distance - span.start)
+    if excess.abs() <= 4.0 * F64.epsilon() * span.end { break }
+    if excess < 0.0 { low = t } else { high = t }
+
+    newton = t - excess / velocity.at(t).length()
+    t = if step < newton_steps and low < newton < high { newton } else { (low + high) / 2.0 }
+  }
+
+  t
 }

@@ -106,3 +106,9 @@ fn simpson(velocity: [Point3], low: F64, high: F64) -> F64 {
 
   sum * (high - low) / F64(3 * steps)
 }
+
+// The arc length from a path's start to a position.
+pub fn distance_along(path: bezier.Path<Point3>, position: bezier.Position) -> F64 {
+  all = curves(path)
+  all[..position.segment].sum(each => length(each)) + length(all[position.segment], 0.0, position.t)
+}
