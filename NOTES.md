@@ -25,3 +25,7 @@
   and a section from one to the other is a dot.
 - A split at either end of a path gives a dot and the whole path.
 - A segment of no length has the direction of the next segment that has one, or else of the last.
+- A dash pattern isn't stretched to fit a closed path. A dash's end that's within 1e-12 of the
+  path's length from an end of the path counts as being there, and a gap that short is no gap.
+- A pattern is refused if it adds up to less than 1e-12 of the path's length, or is empty.
+- A path of no length has one dash, a dot, unless it starts in a gap.

@@ -11,6 +11,7 @@ import ./src/arc_length { Measured }
 import ./src/bounds
 import ./src/chain { Chain }
 import ./src/curve { Curve, Vector }
+import ./src/dashes
 import ./src/flattening
 import ./src/precision
 import ./src/velocity
@@ -18,6 +19,7 @@ import ./src/velocity
 pub type Position = chain.Position
 pub type BadPosition = chain.BadPosition
 pub type BadCoordinate = precision.BadCoordinate
+pub type BadPattern = dashes.BadPattern
 pub type TooFine = precision.TooFine
 
 // How to read the coordinates of your point type, and how to build a point from them.
@@ -172,8 +174,9 @@ pub fn Path.section(self, start: Position, end: Position) -> Path<Point>
     fails BadPosition | BackwardSection {
   @chain.check(start)
   @chain.check(end)
-  if end.is_before(start) and not @chain.is_closed { fail BackwardSection {} }
-  Path { space: @space, chain: @chain.section(start, end) }
+  passes_start = end.is_before(start)
+  if passes_start and not @chain.is_closed { fail BackwardSection {} }
+  Path { space: @space, chain: @chain.section(start, end, passes_start) }
 }
 
 // The lowest and the highest corner of a box whose sides run along the axes.
@@ -259,4 +262,14 @@ pub fn Ruler.sample(self, count: Size) -> List<Point> {
     distance = if i == 0 { 0.0 } else { @measured.length * (F64(i) / F64(steps)) }
     @space.build(@measured.chain.point_at(@measured.position_at(distance)))
   })
+}
+
+// Cuts the path into dashes, in order. As in SVG, the pattern has the lengths of dashes and gaps in
+// turn, and the offset is how far into it the path starts. A dash of length 0 is a dot, and a gap
+// of length 0 joins the dashes beside it.
+//
+// On a closed path, a dash that runs through the start is one piece, which comes last. If there's
+// no gap at all, the one dash is closed too.
+pub fn Ruler.dash(self, pattern: [F64], offset: F64 = 0.0) -> List<Path<Point>> fails BadPattern {
+  dashes.cut(@measured, pattern, offset).map(each => Path { space: @space, chain: each })
 }

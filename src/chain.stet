@@ -61,13 +61,13 @@ fn Chain.split_before(self, segment: Int) -> (Chain, Chain) {
   (open(@curves[..segment]), open(@curves[segment..]))
 }
 
-// The part from one position forward to another. If the second comes first, the part goes on past
-// the end, and round from the start.
-pub fn Chain.section(self, start: Position, end: Position) -> Chain {
-  require @has(start), @has(end), @is_closed or not end.is_before(start)
+// The part from one position forward to another, which may go on past the end of a closed chain and
+// round from its start. If there's nothing between the two, it's a dot.
+pub fn Chain.section(self, start: Position, end: Position, passes_start: Bool) -> Chain {
+  require @has(start), @has(end), @is_closed or not passes_start
 
   var curves = List<Curve>()
-  if end.is_before(start) {
+  if passes_start {
     @add_section(edit curves, start, Position { segment: @curves.size - 1, t: 1.0 })
     @add_section(edit curves, Position { segment: 0, t: 0.0 }, end)
   } else {

@@ -1,0 +1,123 @@
+// Lays a dash pattern along a path, and cuts the dashes out.
+import ./arc_length { Measured }
+import ./chain { Chain }
+import ./precision
+
+// Why a dash pattern was refused. :too_short has the least that its lengths may add up to.
+pub type BadPattern = bad_length(F64) | bad_offset(F64) | too_short(F64) | too_long
+
+BadPattern is Shown {
+  fn text(self) -> Text {
+    match self {
+      :bad_length(length) => "a dash or a gap can't have a length of {length}"
+      :bad_offset(offset) => "a dash pattern can't have an offset of {offset}"
+      :too_short(least) => "a dash pattern for this path has to add up to at least {least}"
+      :too_long => "a dash pattern's lengths add up to more than an F64 can hold"
+    }
+  }
+}
+
+// Where a dash starts and ends, as distances.
+data Dash { start: F64, end: F64 }
+
+// The dashes in one repeat of a pattern, and that repeat's length.
+data Cycle { dashes: List<Dash>, period: F64 }
+
+// As in SVG, a pattern with an odd number of lengths is used twice, with dashes and gaps swapped.
+fn Cycle.of(pattern: [F64]) -> Cycle fails BadPattern {
+  var dashes = List<Dash>(), period = 0.0, is_dash = true
+  for _ in 0..1 + pattern.size % 2 {
+    for length in pattern {
+      if not (length >= 0.0 and length.is_finite()) { fail :bad_length(length) }
+      if is_dash { dashes.push(Dash { start: period, end: period + length }) }
+      period += length
+      is_dash = not is_dash
+    }
+  }
+
+  if not period.is_finite() { fail :too_long }
+  Cycle { dashes, period }
+}
+
+// Returns the dashes that fall between 0 and the length, with any that touch joined into one.
+fn lay_out(pattern: [F64], offset: F64, length: F64) -> List<Dash> fails BadPattern {
+  cycle = Cycle.of(pattern)
+  slack = precision.finest(length)
+  if not offset.is_finite() { fail :bad_offset(offset) }
+  if cycle.period < slack { fail :too_short(slack) }
+
+  // Keeping the offset's sign keeps this exact, even if the period is far larger than the offset.
+  origin = -offset.abs().floor_mod(cycle.period).copysign(offset)
+  last_repeat = ((length + slack - origin) / cycle.period).floor().to_int()
+    else panic("a period that was accepted repeats about 1e12 times at most")
+
+  var laid = List<Dash>()
+  for repeat in -1..=last_repeat {
+    // Multiplying keeps rounding from building up along the path.
+    base = origin + F64(repeat) * cycle.period
+    for dash in cycle.dashes {
+      placed = Dash {
+        start: snap(base + dash.start, length, slack),
+        end: snap(base + dash.end, length, slack),
+      }
+
+      if clip(placed, length) is some(part) { add_or_join(edit laid, part, slack) }
+    }
+  }
+
+  laid
+}
+
+// Moves a distance that only misses an end of the path by rounding onto that end. Otherwise a
+// pattern that fits the path exactly could leave a sliver there, which a round cap makes a blob.
+fn snap(distance: F64, length: F64, slack: F64) -> F64 {
+  if distance.is_near(length, slack) {
+    length
+  } else if distance.is_near(0.0, slack) {
+    0.0
+  } else {
+    distance
+  }
+}
+
+// Returns the part of a dash that's on the path. A dash that just touches the path from outside has
+// none, unless the dash or the path is a dot.
+fn clip(dash: Dash, length: F64) -> Dash? {
+  part = Dash { start: max(dash.start, 0.0), end: min(dash.end, length) }
+  is_dot = dash.start == dash.end or (length == 0.0 and dash.end > 0.0)
+  if part.start < part.end or (part.start == part.end and is_dot) { part } else { none }
+}
+
+fn add_or_join(edit laid: List<Dash>, dash: Dash, slack: F64) {
+  if edit laid.last() is some(last) and dash.start <= last.end + slack {
+    last.end = max(last.end, dash.end)
+  } else {
+    laid.push(dash)
+  }
+}
+
+pub fn cut(measured: Measured, pattern: [F64], offset: F64) -> List<Chain> fails BadPattern {
+  laid = lay_out(pattern, offset, measured.length)
+
+  // A closed path has no ends, so a dash that runs through its start stays in one piece.
+  if measured.chain.is_closed
+      and laid.first() is some(first)
+      and laid.last() is some(last)
+      and first.start == 0.0
+      and last.end == measured.length {
+    if laid.size == 1 { return [measured.chain] }
+
+    var chains = laid[1..laid.size - 1].map(dash => section(measured, dash, passes_start: false))
+    chains.push(section(measured, Dash { start: last.start, end: first.end }, passes_start: true))
+    return chains
+  }
+
+  laid.map(dash => section(measured, dash, passes_start: false))
+}
+
+fn section(measured: Measured, dash: Dash, passes_start: Bool) -> Chain {
+  require 0.0 <= dash.start <= measured.length, 0.0 <= dash.end <= measured.length
+
+  (start, end) = (measured.position_at(dash.start), measured.position_at(dash.end))
+  measured.chain.section(start, end, passes_start)
+}

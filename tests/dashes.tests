@@ -1,0 +1,129 @@
+import bezier
+import ./model
+import ./shapes { Point2, Shape, arch, plane, square, xy }
+
+// Where each dash starts and ends, on a line along the x axis.
+fn dashes_on_line(length: F64, pattern: [F64], offset: F64 = 0.0) -> List<(F64, F64)> {
+  line = plane.path(xy(0, 0), [:line_to(xy(length, 0))])
+  line.ruler(1e-6).dash(pattern, offset).map(dash => (dash.start().x, dash.end().x))
+}
+
+fn corners(dashes: [bezier.Path<Point2>]) -> List<List<Point2>> {
+  dashes.map(dash => dash.flatten(1))
+}
+
+test "dashes and gaps take turns, and the last dash is cut short" {
+  expect dashes_on_line(16, [4, 3]) == [(0.0, 4.0), (7.0, 11.0), (14.0, 16.0)]
+}
+
+test "a pattern with an odd number of lengths is used twice" {
+  expect dashes_on_line(16, [1, 2, 4]) == [(0.0, 1.0), (3.0, 7.0), (8.0, 10.0), (14.0, 15.0)]
+}
+
+test "an offset starts partway into the pattern" {
+  expect dashes_on_line(16, [4, 4], each(1.0, -7.0, 8e12 + 1.0))
+    == [(0.0, 3.0), (7.0, 11.0), (15.0, 16.0)]
+  expect dashes_on_line(16, [4, 4], 4) == [(4.0, 8.0), (12.0, 16.0)]
+  expect dashes_on_line(16, [4, 1e30], -2) == [(2.0, 6.0)]
+  expect dashes_on_line(16, [4, 100], 4).is_empty()
+}
+
+test "a dash of no length is a dot, and a gap of no length is no gap" {
+  expect dashes_on_line(16, [0, 8]) == [(0.0, 0.0), (8.0, 8.0), (16.0, 16.0)]
+  expect dashes_on_line(16, [0.1, 0]) == [(0.0, 16.0)]
+}
+
+test "a path of no length has a dash unless it starts in a gap" {
+  expect dashes_on_line(0, [1, 1]) == [(0.0, 0.0)]
+  expect dashes_on_line(0, [1, 1], 1).is_empty()
+}
+
+test "a pattern that fits exactly leaves no sliver, and loses no dot" {
+  count = each(1..60)
+  step = 0.7 / F64(count)
+  expect dashes_on_line(0.7, [step / 2.0, step / 2.0]).size == count
+  expect dashes_on_line(0.7, [0, step]).size == count + 1
+  expect square().ruler(1e-6).dash([0, 40.0 / F64(count)]).size == count
+}
+
+test "a dash bends round a corner, and through a closed path's start" {
+  dashes = square().ruler(1e-6).dash([10, 10], 5)
+  expect corners(dashes) == [[xy(10, 5), xy(10, 10), xy(5, 10)], [xy(0, 5), xy(0, 0), xy(5, 0)]]
+  expect dashes.all(dash => not dash.is_closed())
+}
+
+test "a closed path with no gap stays closed" {
+  [whole] = square().ruler(1e-6).dash([each(3.0, 40.0, 99.0), 0]) else panic("one dash")
+  expect whole.is_closed() and whole.segments() == square().segments()
+}
+
+test "a pattern that can't be laid is refused" {
+  ruler = arch().ruler(1e-6)
+  expect ruler.dash([5, each(-1.0, F64.nan(), F64.infinity())]) fails :bad_length(_)
+  expect ruler.dash([5, 5], each(F64.nan(), F64.infinity())) fails :bad_offset(_)
+  expect ruler.dash([]) fails :too_short(_)
+  expect ruler.dash([0, each(0.0, 1e-11)]) fails :too_short(_)
+  expect ruler.dash([1e308]) fails :too_long
+}
+
+type Steps = Int where 0 <= it <= 4
+type Pattern = List<Steps> where 1 <= it.size <= 5
+
+// Walks a path that's this many steps long, one step at a time, and lists each run of ink as its
+// first step and its size. A dot is a run of size 0.
+fn inked_runs(pattern: [Steps], offset: Int, size: Int, is_closed: Bool) -> List<(Int, Int)> {
+  var ink = List<Bool>(), dots = List<Int>()
+  for i in 0..2 * pattern.size {
+    if i % 2 == 0 and pattern[i % pattern.size] == 0 { dots.push(ink.size) }
+    ink.grow_by(pattern[i % pattern.size], i % 2 == 0)
+  }
+
+  var runs = List<(Int, Int)>()
+  for step in 0..=size {
+    phase = (step + offset).floor_mod(ink.size)
+    length = Int(step < size and ink[phase])
+    if length == 0 and not dots.any(dot => dot % ink.size == phase) { continue }
+    if edit runs.last() is some(run) and run.0 + run.1 == step {
+      run.1 += length
+    } else {
+      runs.push((step, length))
+    }
+  }
+
+  if is_closed and runs is [(0, head), .., (start, tail)] and start + tail == size {
+    return runs[1..runs.size - 1] + [(start, tail + head)]
+  }
+
+  runs
+}
+
+test "dashes lie where a walk along the path puts them" (
+  shape: Shape,
+  pattern: Pattern,
+  offset: i8,
+) {
+  path = shape.path()
+  accuracy = 1e-6 * shape.frame.unit
+  ruler = path.ruler(accuracy)
+  step = ruler.length() / 23.0
+  lengths = pattern.map(steps => F64(steps) * step)
+  if lengths.sum() == 0.0 {
+    expect ruler.dash(lengths) fails :too_short(_)
+    return
+  }
+
+  dashes = ruler.dash(lengths, F64(offset) * step)
+  runs = inked_runs(pattern, offset, 23, shape.is_closed)
+  expect dashes.size == runs.size
+  for i, (first, size) in runs {
+    dash = dashes[i]
+    expect model.curves(dash)
+      .sum(each => model.length(each))
+      .is_near(F64(size) * step, 2.0 * accuracy)
+    for k, point in dash.ruler(accuracy).sample(4) {
+      share = F64(k) / if dash.is_closed() { 4.0 } else { 3.0 }
+      expected = ruler.point_at((F64(first) + F64(size) * share) * step)
+      expect model.distance(point, expected) <= 4.0 * accuracy
+    }
+  }
+}
