@@ -71,13 +71,8 @@ fn lay_out(pattern: [F64], offset: F64, length: F64) -> List<Dash> fails BadPatt
 // Moves a distance that only misses an end of the path by rounding onto that end. Otherwise a
 // pattern that fits the path exactly could leave a sliver there, which a round cap makes a blob.
 fn snap(distance: F64, length: F64, slack: F64) -> F64 {
-  if distance.is_near(length, slack) {
-    length
-  } else if distance.is_near(0.0, slack) {
-    0.0
-  } else {
-    distance
-  }
+  if distance.is_near(0.0, slack) { return 0.0 }
+  if distance.is_near(length, slack) { length } else { distance }
 }
 
 // Returns the part of a dash that's on the path. A dash that just touches the path from outside has

@@ -38,6 +38,10 @@ test "a path of no length has a dash unless it starts in a gap" {
   expect dashes_on_line(0, [1, 1], 1).is_empty()
 }
 
+test "a path that's shorter than rounding keeps its dash" {
+  expect dashes_on_line(1e-120, [1, 1]) == [(0.0, 1e-120)]
+}
+
 test "a pattern that fits exactly leaves no sliver, and loses no dot" {
   count = each(1..60)
   step = 0.7 / F64(count)
