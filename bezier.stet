@@ -13,6 +13,7 @@ import ./src/chain { Chain }
 import ./src/curve { Curve, Vector }
 import ./src/dashes
 import ./src/flattening
+import ./src/nearest
 import ./src/precision
 import ./src/velocity
 
@@ -195,6 +196,20 @@ pub fn Path.bounds(self) -> Bounds<Point> {
 // A tolerance is refused if it's less than 1e-12 of the path's largest coordinate, or than 1e-100.
 pub fn Path.flatten(self, tolerance: F64) -> List<Point> fails TooFine {
   flattening.flatten(@chain, tolerance).map(corner => @space.build(corner))
+}
+
+// A point on a path, where on the path it is, and how far it is from the target.
+pub data Nearest<Point: Owned> { position: Position, point: Point, distance: F64 }
+
+// Returns a point that's as near to the target as any on the path, to within the accuracy. If
+// several places are that near, it may be any of them.
+//
+// An accuracy is refused if it's less than 1e-12 of the largest coordinate of the path or the
+// target, or less than 1e-100.
+pub fn Path.nearest(self, target: Point, accuracy: F64) -> Nearest<Point>
+    fails BadCoordinate | TooFine {
+  found = nearest.find(@chain, @space.locate(target), accuracy)
+  Nearest { position: found.position, point: @space.build(found.point), distance: found.distance }
 }
 
 // Returns the path's length, to within the accuracy.
