@@ -248,9 +248,7 @@ pub fn Ruler.position_at(self, distance: F64) -> Position fails BadDistance {
 
   length = @measured.length
   is_another_lap = @measured.chain.is_closed and length > 0.0 and not (0.0 <= distance <= length)
-  @measured.position_at(
-    if is_another_lap { distance.floor_mod(length) } else { distance.clamp(0.0, length) }
-  )
+  @measured.position_at(if is_another_lap { distance.floor_mod(length) } else { distance })
 }
 
 // Returns the point at position_at(distance).

@@ -2,12 +2,13 @@
 import math
 import ./bounds
 import ./chain { Chain, Position }
+import ./curve { Fraction, between }
 import ./precision { TooFine }
 import ./quadrature
 import ./velocity { Velocity }
 
 // One curve's stretch from t = low to t = high, and how far along the chain its two ends are.
-data Span { segment: Int, low: F64, high: F64, start: F64, end: F64 }
+data Span { segment: Int, low: Fraction, high: Fraction, start: F64, end: F64 }
 
 // The spans cover the chain, in order.
 pub type Measured { pub readonly chain: Chain, spans: List<Span>, pub readonly length: F64 }
@@ -28,14 +29,14 @@ pub fn measure(take chain: Chain, accuracy: F64) -> Measured fails TooFine {
 
   // With a plain sum, rounding would grow with the number of curves, and could pass the accuracy.
   var total = math.ExactSum.new(), length = 0.0
-  var spans = List<Span>(), cuts = List<F64>()
+  var spans = List<Span>(), cuts = List<Fraction>()
   for segment, curve in chain.curves {
     velocity = Velocity.of(curve)
     allowed_error = max(relative_error * curve.polygon_length(), negligible_error)
     cuts.clear()
     add_cuts(edit cuts, velocity, 0.0, 1.0, allowed_error, max_halvings)
 
-    var low = 0.0
+    var low: Fraction = 0.0
     for high in cuts {
       total.add(quadrature.length(velocity, low, high))
       end = total.value()
@@ -48,11 +49,12 @@ pub fn measure(take chain: Chain, accuracy: F64) -> Measured fails TooFine {
 }
 
 // Adds the t at which each span between low and high ends.
+// allow(deep-input): halvings_left starts at max_halvings.
 fn add_cuts(
-  edit cuts: List<F64>,
+  edit cuts: List<Fraction>,
   velocity: Velocity,
-  low: F64,
-  high: F64,
+  low: Fraction,
+  high: Fraction,
   allowed_error: F64,
   halvings_left: Size,
 ) {
@@ -61,7 +63,7 @@ fn add_cuts(
   if quadrature.error_rate(velocity, low, high) <= allowed_error { return cuts.push(high) }
   if halvings_left == 0 { panic("an accuracy that was accepted can be reached") }
 
-  middle = (low + high) / 2.0
+  middle = between(low, high, 0.5)
   add_cuts(edit cuts, velocity, low, middle, allowed_error, halvings_left - 1)
   add_cuts(edit cuts, velocity, middle, high, allowed_error, halvings_left - 1)
 }
@@ -80,12 +82,12 @@ pub fn Measured.distance_at(self, position: Position) -> F64 {
   min(span.start + quadrature.length(@velocity(span), span.low, t), span.end)
 }
 
-// Returns the place that's this far along the chain.
+// Returns the place that's this far along the chain, or the end that the distance is beyond.
 pub fn Measured.position_at(self, distance: F64) -> Position {
-  require 0.0 <= distance <= @length
+  claim @chain.has(result)
 
-  if distance == 0.0 { return Position { segment: 0, t: 0.0 } }
-  if distance == @length { return Position { segment: @chain.curves.size - 1, t: 1.0 } }
+  if distance <= 0.0 { return Position { segment: 0, t: 0.0 } }
+  if distance >= @length { return Position { segment: @chain.curves.size - 1, t: 1.0 } }
 
   index = @spans.partition_point(span => span.end < distance)
   span = @spans.get(index) else panic("the last span ends at the length")
@@ -102,20 +104,26 @@ const newton_steps = 10
 const bisection_steps = 54
 
 // Finds the t at which a span reaches a distance. It works to the limit of rounding, whatever the
-// accuracy, so that a steady change in distance gives motion with no jitter.
-fn solve(velocity: Velocity, span: Span, distance: F64) -> F64 {
+// accuracy, since an error here would differ from one frame to the next, and show as jitter.
+fn solve(velocity: Velocity, span: Span, distance: F64) -> Fraction {
   if distance == span.end { return span.high }
 
-  var low = span.low, high = span.high
-  var t = low + (high - low) * ((distance - span.start) / (span.end - span.start))
+  var low: Fraction = span.low, high: Fraction = span.high
+  share = (distance - span.start) / (span.end - span.start)
+  var t: Fraction = guess_between(low, high, low + (high - low) * share)
   for step in 0..newton_steps + bisection_steps {
     excess = quadrature.length(velocity, span.low, t) - (distance - span.start)
     if excess.abs() <= 4.0 * F64.epsilon() * span.end { break }
     if excess < 0.0 { low = t } else { high = t }
 
     newton = t - excess / velocity.at(t).length()
-    t = if step < newton_steps and low < newton < high { newton } else { (low + high) / 2.0 }
+    t = if step < newton_steps { guess_between(low, high, newton) } else { between(low, high, 0.5) }
   }
 
   t
+}
+
+// Bisects in place of a guess that's outside the range where the answer is known to be.
+fn guess_between(low: Fraction, high: Fraction, guess: F64) -> Fraction {
+  if low <= guess <= high { guess } else { between(low, high, 0.5) }
 }

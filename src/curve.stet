@@ -3,6 +3,14 @@ import vectors { Vec3, vec3 }
 
 pub type Vector = Vec3<F64>
 
+pub type Fraction = F64 where 0.0 <= it <= 1.0
+
+// The parameter that's this share of the way from low to high. Rounding can't take it past either.
+pub fn between(low: Fraction, high: Fraction, share: Fraction) -> Fraction {
+  t = low + (high - low) * share
+  if t > high { high } else if t > low { t } else { low }
+}
+
 // The control points, from the start to the end. A curve's parameter, t, runs from 0 to 1.
 pub type Curve =
   | line(Vector, Vector)
@@ -87,8 +95,10 @@ fn mix_twice(a: Vector, b: Vector, c: Vector, first: F64, second: F64) -> Vector
 }
 
 // How far along the line from start to end it comes closest to a point, from 0 to 1.
-pub fn fraction_along(point: Vector, start: Vector, end: Vector) -> F64 {
+pub fn fraction_along(point: Vector, start: Vector, end: Vector) -> Fraction {
   along = (point - start).dot(end - start)
   whole = (end - start).length_squared()
-  if along <= 0.0 { 0.0 } else if along < whole { along / whole } else { 1.0 }
+  if along <= 0.0 { return 0.0 }
+  if along >= whole { return 1.0 }
+  Fraction.of(along / whole) else panic("coordinates are finite")
 }

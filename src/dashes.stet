@@ -111,7 +111,7 @@ pub fn cut(measured: Measured, pattern: [F64], offset: F64) -> List<Chain> fails
 }
 
 fn section(measured: Measured, dash: Dash, passes_start: Bool) -> Chain {
-  require 0.0 <= dash.start <= measured.length, 0.0 <= dash.end <= measured.length
+  require measured.chain.is_closed or not passes_start
 
   (start, end) = (measured.position_at(dash.start), measured.position_at(dash.end))
   measured.chain.section(start, end, passes_start)

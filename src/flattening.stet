@@ -17,6 +17,7 @@ pub fn flatten(chain: Chain, tolerance: F64) -> List<Vector> fails TooFine {
 }
 
 // Adds every corner but the piece's start, which is already there.
+// allow(deep-input): halvings_left starts at max_halvings.
 fn add_corners(edit corners: List<Vector>, piece: Curve, tolerance: F64, halvings_left: Size) {
   decreases halvings_left
 

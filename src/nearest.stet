@@ -3,16 +3,17 @@
 // goes downhill, this can't settle in the wrong dip.
 import ./bounds
 import ./chain { Chain, Position }
-import ./curve { Curve, Vector, fraction_along, mix }
+import ./curve { Curve, Fraction, Vector, between, fraction_along, mix }
 import ./precision { TooFine }
 import ./velocity { Velocity }
 
 pub data Found { position: Position, point: Vector, distance: F64 }
 
 // One curve's stretch from t = low to t = high, as a curve of its own.
-data Piece { segment: Int, low: F64, high: F64, curve: Curve }
+data Piece { segment: Int, low: Fraction, high: Fraction, curve: Curve }
 
 type Search { chain: read Chain, target: Vector, accuracy: F64, best: Found }
+  claim @chain.has(@best.position)
 
 // Each halving cuts a piece's wobble to a quarter, so about 23 of them reach the finest accuracy.
 const max_halvings = 40
@@ -52,8 +53,12 @@ fn Search.consider(edit self, position: Position) {
   if found.distance < @best.distance { @best = found }
 }
 
+// allow(deep-input): halvings_left starts at max_halvings.
 fn Search.explore(edit self, piece: Piece, halvings_left: Size) {
+  require 0 <= piece.segment < @chain.curves.size
   decreases halvings_left
+
+  claim identical(@chain, old @chain)
 
   Piece { segment, low, high, curve } = piece
   along = fraction_along(@target, curve.start(), curve.end())
@@ -62,11 +67,11 @@ fn Search.explore(edit self, piece: Piece, halvings_left: Size) {
 
   // This point is at most twice the wobble further than the least possible. Half of the accuracy is
   // left for rounding.
-  @consider(Position { segment, t: low + (high - low) * along })
+  @consider(Position { segment, t: between(low, high, along) })
   if least_possible >= @best.distance - @accuracy / 2.0 { return }
   if halvings_left == 0 { panic("an accuracy that was accepted can be reached") }
 
-  middle = (low + high) / 2.0
+  middle = between(low, high, 0.5)
   (before, after) = curve.split(0.5)
   first = Piece { segment, low, high: middle, curve: before }
   second = Piece { segment, low: middle, high, curve: after }
@@ -100,7 +105,8 @@ fn polish(chain: Chain, target: Vector, found: Found) -> Found {
     bend = velocity.at(t).length_squared() + away.dot(velocity.acceleration_at(t))
     if not (bend > 0.0) { break }
 
-    next = visit(chain, target, Position { segment, t: (t - slope / bend).clamp(0.0, 1.0) })
+    newton = Fraction.of((t - slope / bend).clamp(0.0, 1.0)) else panic("the slope is finite")
+    next = visit(chain, target, Position { segment, t: newton })
     if not (next.distance < best.distance) { break }
     best = next
   }
