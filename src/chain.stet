@@ -44,6 +44,11 @@ pub fn Chain.point_at(self, position: Position) -> Vector {
 pub fn Chain.split(self, position: Position) -> (Chain, Chain) {
   require @has(position)
 
+  // The halves have the same curves in the same order, apart from the one that's cut.
+  claim identical(result.0.curves + result.1.curves, @curves)
+    or is_cut(@curves, position, result.0.curves, result.1.curves)
+  claim if 0.0 < position.t < 1.0 { is_cut(@curves, position, result.0.curves, result.1.curves) }
+
   Position { segment, t } = position
   if t == 0.0 and segment > 0 { return @split_before(segment) }
   if t == 1.0 and segment + 1 < @curves.size { return @split_before(segment + 1) }
@@ -53,6 +58,12 @@ pub fn Chain.split(self, position: Position) -> (Chain, Chain) {
   first[segment] = before
   second[0] = after
   (open(first), open(second))
+}
+
+spec fn is_cut(whole: [Curve], at: Position, first: [Curve], second: [Curve]) -> Bool {
+  0 <= at.segment < whole.size
+    and identical(first, whole[..at.segment] + [whole[at.segment].split(at.t).0])
+    and identical(second, [whole[at.segment].split(at.t).1] + whole[at.segment + 1..])
 }
 
 fn Chain.split_before(self, segment: Int) -> (Chain, Chain) {

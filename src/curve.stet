@@ -49,6 +49,9 @@ pub fn Curve.point_at(self, t: F64) -> Vector {
 
 // The parts before and after t.
 pub fn Curve.split(self, t: F64) -> (Curve, Curve) {
+  claim identical(result.0.start(), @start()) and identical(result.1.end(), @end())
+  claim identical(result.0.end(), @point_at(t)) and identical(result.1.start(), @point_at(t))
+
   match self {
     :line(a, b) => {
       cut = mix(a, b, t)
