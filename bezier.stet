@@ -85,23 +85,23 @@ pub type Path<Point: Owned> { space: Space<Point>, chain: Chain }
 // Makes an open path. If there are no segments it's a dot: one line from the start to itself.
 pub fn Space.path(self, start: Point, segments: [Segment<Point>]) -> Path<Point>
     fails BadCoordinate {
-  Path { space: self, chain: Chain { curves: @curves(start, segments), is_closed: false } }
+  Path { space: self, chain: chain.open(@curves(start, segments)) }
 }
 
 // Makes a closed path. If the segments don't end exactly at the start, a line back to it is added.
 pub fn Space.closed_path(self, start: Point, segments: [Segment<Point>]) -> Path<Point>
     fails BadCoordinate {
-  var curves = @curves(start, segments)
-  (first, last) = (curves[0].start(), curves[curves.size - 1].end())
-  if last != first { curves.push(:line(last, first)) }
-  Path { space: self, chain: Chain { curves, is_closed: true } }
+  Path { space: self, chain: chain.closed(@curves(start, segments)) }
 }
 
 fn Space.curves(self, start: Point, segments: [Segment<Point>]) -> List<Curve> fails BadCoordinate {
-  claim if succeeds { result.size > 0 }
+  claim if succeeds { result.size > 0 and chain.is_unbroken(result) }
 
   var curves = List<Curve>(), pen = @locate(start)
   for segment in segments {
+    invariant chain.is_unbroken(curves)
+    invariant if curves.size > 0 { identical(pen, curves[curves.size - 1].end()) }
+
     next: Curve = match segment {
       :line_to(end) => :line(pen, @locate(end))
       :quadratic_to(control, end) => :quadratic(pen, @locate(control), @locate(end))

@@ -87,7 +87,7 @@ pub fn Measured.position_at(self, distance: F64) -> Position {
   claim @chain.has(result)
 
   if distance <= 0.0 { return Position { segment: 0, t: 0.0 } }
-  if distance >= @length { return Position { segment: @chain.curves.size - 1, t: 1.0 } }
+  if distance >= @length { return @chain.last_position() }
 
   index = @spans.partition_point(span => span.end < distance)
   span = @spans.get(index) else panic("the last span ends at the length")

@@ -1,7 +1,37 @@
 // Curves that are joined end to end. This is a path without the user's point type.
 import ./curve { Curve, Vector }
 
-pub data Chain { curves: List<Curve>, is_closed: Bool } where curves.size > 0
+pub type Chain { pub readonly curves: List<Curve>, pub readonly is_closed: Bool }
+  where curves.size > 0
+  // No chain has a gap, whether it was built, split or dashed.
+  claim is_unbroken(@curves)
+  claim if @is_closed { meet(@curves[@curves.size - 1].end(), @curves[0].start()) }
+
+pub spec fn is_unbroken(curves: [Curve]) -> Bool {
+  every i in 1..curves.size { meet(curves[i - 1].end(), curves[i].start()) }
+}
+
+// The prover allows for NaN, which isn't equal to itself, and for -0, which isn't identical to 0.
+pub spec fn meet(a: Vector, b: Vector) -> Bool { identical(a, b) or a == b }
+
+pub fn open(take curves: List<Curve>) -> Chain {
+  require curves.size > 0
+  proved require is_unbroken(curves)
+
+  Chain { curves, is_closed: false }
+}
+
+// Adds a line back to the start, unless the curves already end there.
+pub fn closed(take curves: List<Curve>) -> Chain {
+  require curves.size > 0
+  proved require is_unbroken(curves)
+
+  (start, end) = (curves[0].start(), curves[curves.size - 1].end())
+  Chain {
+    curves: if end == start { curves } else { curves + [:line(end, start)] },
+    is_closed: true,
+  }
+}
 
 // A place on a path: a segment's index, and that segment's parameter, from 0 to 1.
 pub data Position { segment: Int, t: F64 }
@@ -23,6 +53,8 @@ BadPosition is Shown {
 
 pub fn Chain.start(self) -> Vector { @curves[0].start() }
 pub fn Chain.end(self) -> Vector { @curves[@curves.size - 1].end() }
+
+pub fn Chain.last_position(self) -> Position { Position { segment: @curves.size - 1, t: 1.0 } }
 
 pub fn Chain.has(self, position: Position) -> Bool {
   0 <= position.segment < @curves.size and 0.0 <= position.t <= 1.0
@@ -77,30 +109,47 @@ fn Chain.split_before(self, segment: Int) -> (Chain, Chain) {
 pub fn Chain.section(self, start: Position, end: Position, passes_start: Bool) -> Chain {
   require @has(start), @has(end), @is_closed or not passes_start
 
-  var curves = List<Curve>()
+  var curves = @curves_between(start, if passes_start { @last_position() } else { end })
   if passes_start {
-    @add_section(edit curves, start, Position { segment: @curves.size - 1, t: 1.0 })
-    @add_section(edit curves, Position { segment: 0, t: 0.0 }, end)
-  } else {
-    @add_section(edit curves, start, end)
+    curves.append(@curves_between(Position { segment: 0, t: 0.0 }, end))
   }
 
   if curves.is_empty() { curves.push(:line(@point_at(start), @point_at(start))) }
   open(curves)
 }
 
-fn Chain.add_section(self, edit curves: List<Curve>, start: Position, end: Position) {
+fn Chain.curves_between(self, start: Position, end: Position) -> List<Curve> {
   require @has(start), @has(end)
 
-  for segment in start.segment..=end.segment {
+  claim is_unbroken(result)
+  claim if result.size > 0 and end.t == 1.0 {
+    meet(result[result.size - 1].end(), @curves[end.segment].end())
+  }
+
+  claim if result.size > 0 and start.t == 0.0 {
+    meet(result[0].start(), @curves[start.segment].start())
+  }
+
+  var curves = List<Curve>()
+  for segment in start.segment..end.segment + 1 {
+    invariant is_unbroken(curves)
+    invariant if curves.size > 0 { segment > start.segment }
+    invariant if curves.size > 0 and (segment <= end.segment or end.t == 1.0) {
+      identical(curves[curves.size - 1].end(), @curves[segment - 1].end())
+    }
+
+    invariant if start.t == 0.0 and curves.size == 0 {
+      segment == start.segment or segment > end.segment
+    }
+
+    invariant if start.t == 0.0 and curves.size > 0 {
+      identical(curves[0].start(), @curves[start.segment].start())
+    }
+
     low = if segment == start.segment { start.t } else { 0.0 }
     high = if segment == end.segment { end.t } else { 1.0 }
     if low < high { curves.push(@curves[segment].section(low, high)) }
   }
-}
 
-fn open(take curves: List<Curve>) -> Chain {
-  require curves.size > 0
-
-  Chain { curves, is_closed: false }
+  curves
 }

@@ -40,6 +40,9 @@ pub fn Curve.polygon_length(self) -> F64 {
 
 // De Casteljau's algorithm, which never leaves the box around the control points.
 pub fn Curve.point_at(self, t: F64) -> Vector {
+  claim if t == 0.0 { identical(result, @start()) }
+  claim if t == 1.0 { identical(result, @end()) }
+
   match self {
     :line(a, b) => mix(a, b, t)
     :quadratic(a, b, c) => mix_twice(a, b, c, t, t)
@@ -74,6 +77,8 @@ pub fn Curve.split(self, t: F64) -> (Curve, Curve) {
 // The part from t = low to t = high. Each control point comes straight from this curve's, by
 // blossoming. Splitting twice would need a division, and wouldn't end exactly at point_at(high).
 pub fn Curve.section(self, low: F64, high: F64) -> Curve {
+  claim identical(result.start(), @point_at(low)) and identical(result.end(), @point_at(high))
+
   (start, end) = (@point_at(low), @point_at(high))
   match self {
     :line(_, _) => :line(start, end)
