@@ -1,7 +1,7 @@
 // Turns curves into polylines, by halving each one until its pieces are flat enough.
 import ./bounds
 import ./chain { Chain }
-import ./curve { Curve, Vector, fraction_along, mix }
+import ./curve { Curve, Fraction, Vector, fraction_along, mix }
 import ./precision { TooFine }
 
 // Each halving brings the control points four times closer to the chord, so about 22 of them reach
@@ -9,10 +9,35 @@ import ./precision { TooFine }
 const max_halvings = 40
 
 pub fn flatten(chain: Chain, tolerance: F64) -> List<Vector> fails TooFine {
+  spec size = bounds.largest_coordinate(chain)
+
+  claim succeeds == (tolerance >= size * 1e-12 and tolerance >= 1e-100)
+  claim if succeeds {
+    result.size > 0
+      and identical(result[0], chain.start())
+      and outlines_all(result[1..], chain.curves, tolerance)
+  }
+
   precision.check_tolerance(tolerance, bounds.largest_coordinate(chain))
 
   var corners: List<Vector> = [chain.start()]
-  for curve in chain.curves { add_corners(edit corners, curve, tolerance, max_halvings) }
+  for done, curve in chain.curves {
+    invariant corners.size > 0 and identical(corners[0], chain.start())
+    invariant outlines_all(corners[1..], chain.curves[..done], tolerance)
+
+    spec before = corners
+    add_corners(edit corners, curve, tolerance, max_halvings)
+    proof outlines_one_more(
+      before[1..],
+      corners[before.size..],
+      chain.curves[..done],
+      curve,
+      tolerance,
+    )
+    prove identical(corners[1..], before[1..] + corners[before.size..])
+    prove identical(chain.curves[..done + 1], chain.curves[..done] + [curve])
+  }
+
   corners
 }
 
@@ -21,17 +46,28 @@ pub fn flatten(chain: Chain, tolerance: F64) -> List<Vector> fails TooFine {
 fn add_corners(edit corners: List<Vector>, piece: Curve, tolerance: F64, halvings_left: Size) {
   decreases halvings_left
 
+  claim corners.size > old corners.size and identical(corners[..old corners.size], old corners)
+  claim outlines(corners[old corners.size..], piece, tolerance)
+
   if is_flat(piece, tolerance) { return corners.push(piece.end()) }
   if halvings_left == 0 { panic("a tolerance that was accepted can be reached") }
 
   (first, second) = piece.split(0.5)
   add_corners(edit corners, first, tolerance, halvings_left - 1)
+  spec middle = corners
   add_corners(edit corners, second, tolerance, halvings_left - 1)
+  spec added = corners[old corners.size..]
+  spec count = middle.size - old corners.size
+  prove identical(added[..count], middle[old corners.size..])
+  prove identical(added[count..], corners[middle.size..])
+  prove outlines(added[..count], first, tolerance) and outlines(added[count..], second, tolerance)
 }
 
 // Each point of a curve is a weighted average of its control points, so it's no further from the
 // chord than they are.
 fn is_flat(piece: Curve, tolerance: F64) -> Bool {
+  claim if result { hugs_chord(piece, tolerance) }
+
   match piece {
     :line(_, _) => true
     :quadratic(start, control, end) => is_near_chord(control, start, end, tolerance)
@@ -44,6 +80,63 @@ fn is_flat(piece: Curve, tolerance: F64) -> Bool {
 // This measures to the chord itself, and not to the endless line through it. Otherwise a curve that
 // overshoots its end and comes straight back would pass for flat.
 fn is_near_chord(point: Vector, start: Vector, end: Vector, tolerance: F64) -> Bool {
+  claim if result { is_within(point, start, end, tolerance) }
+
   foot = mix(start, end, fraction_along(point, start, end))
   (point - foot).length_squared() <= tolerance * tolerance
+}
+
+// The claims above are written in terms of these definitions, which are never compiled.
+
+// The corners come in one run for each curve, in order, and each run outlines its curve.
+spec fn outlines_all(corners: [Vector], curves: [Curve], tolerance: F64) -> Bool {
+  last = curves.last() else return corners.size == 0
+  any count in 0..corners.size {
+    outlines_all(corners[..count], curves[..curves.size - 1], tolerance)
+      and outlines(corners[count..], last, tolerance)
+  }
+}
+
+// The corners are the ends of pieces that make up the whole curve, and that each hug their chord.
+spec fn outlines(corners: [Vector], piece: Curve, tolerance: F64) -> Bool {
+  decreases corners.size
+
+  if corners.size == 1 {
+    return identical(corners[0], piece.end()) and hugs_chord(piece, tolerance)
+  }
+
+  any count in 1..corners.size {
+    outlines(corners[..count], piece.split(0.5).0, tolerance)
+      and outlines(corners[count..], piece.split(0.5).1, tolerance)
+  }
+}
+
+spec fn hugs_chord(piece: Curve, tolerance: F64) -> Bool {
+  (if piece is :quadratic(a, b, c) { is_within(b, a, c, tolerance) })
+    and (if piece is :cubic(a, b, c, d) {
+      is_within(b, a, d, tolerance) and is_within(c, a, d, tolerance)
+    })
+}
+
+// Some point between the start and the end is within the tolerance of this one.
+spec fn is_within(point: Vector, start: Vector, end: Vector, tolerance: F64) -> Bool {
+  any t: Fraction {
+    (point - mix(start, end, t)).length_squared() <= tolerance * tolerance
+  }
+}
+
+proof fn outlines_one_more(
+  corners: [Vector],
+  more: [Vector],
+  curves: [Curve],
+  next: Curve,
+  tolerance: F64,
+) {
+  require outlines_all(corners, curves, tolerance), outlines(more, next, tolerance), more.size > 0
+
+  claim outlines_all(corners + more, curves + [next], tolerance)
+
+  prove identical((corners + more)[..corners.size], corners)
+  prove identical((corners + more)[corners.size..], more)
+  prove identical((curves + [next])[..curves.size], curves)
 }
