@@ -41,6 +41,8 @@ fn Cycle.of(pattern: [F64]) -> Cycle fails BadPattern {
 
 // Returns the dashes that fall between 0 and the length, with any that touch joined into one.
 fn lay_out(pattern: [F64], offset: F64, length: F64) -> List<Dash> fails BadPattern {
+  claim if succeeds { is_in_order(result, length) }
+
   cycle = Cycle.of(pattern)
   slack = precision.finest(length)
   if not offset.is_finite() { fail :bad_offset(offset) }
@@ -53,9 +55,13 @@ fn lay_out(pattern: [F64], offset: F64, length: F64) -> List<Dash> fails BadPatt
 
   var laid = List<Dash>()
   for repeat in -1..=last_repeat {
+    invariant is_in_order(laid, length)
+
     // Multiplying keeps rounding from building up along the path.
     base = origin + F64(repeat) * cycle.period
     for dash in cycle.dashes {
+      invariant is_in_order(laid, length)
+
       placed = Dash {
         start: snap(base + dash.start, length, slack),
         end: snap(base + dash.end, length, slack),
@@ -66,6 +72,12 @@ fn lay_out(pattern: [F64], offset: F64, length: F64) -> List<Dash> fails BadPatt
   }
 
   laid
+}
+
+// Each dash is on the path, and starts after the one before it has ended.
+spec fn is_in_order(dashes: [Dash], length: F64) -> Bool {
+  (every dash in dashes { 0.0 <= dash.start <= dash.end <= length })
+    and every i in 1..dashes.size { dashes[i - 1].end < dashes[i].start }
 }
 
 // Moves a distance that only misses an end of the path by rounding onto that end. Otherwise a
@@ -84,7 +96,8 @@ fn clip(dash: Dash, length: F64) -> Dash? {
 }
 
 fn add_or_join(edit laid: List<Dash>, dash: Dash, slack: F64) {
-  if edit laid.last() is some(last) and dash.start <= last.end + slack {
+  if edit laid.last() is some(last)
+      and (dash.start <= last.end or dash.start.is_near(last.end, slack)) {
     last.end = max(last.end, dash.end)
   } else {
     laid.push(dash)
