@@ -1,0 +1,109 @@
+// Prints an SVG picture of six things that the package can do to one outline.
+import bezier { Space }
+import markup
+
+data Point { x: F64, y: F64 }
+
+fn x_of(point: Point) -> F64 { point.x }
+fn y_of(point: Point) -> F64 { point.y }
+fn xy(x: F64, y: F64) -> Point { Point { x, y } }
+
+const plane = Space<Point>.new_2d(x_of, y_of, xy)
+
+type Outline = bezier.Path<Point>
+
+// It has a cusp at the top, and a corner at the bottom.
+fn heart() -> Outline {
+  plane.closed_path(xy(100, 65), [
+    :cubic_to(xy(100, 15), xy(185, 15), xy(175, 80)),
+    :quadratic_to(xy(168, 120), xy(100, 175)),
+    :quadratic_to(xy(32, 120), xy(25, 80)),
+    :cubic_to(xy(15, 15), xy(100, 15), xy(100, 65)),
+  ])
+}
+
+fn flattened(outline: Outline) -> List<Html> {
+  corners = outline.flatten(4.0)
+  [polyline(corners, "crimson")] + corners.map(corner => dot(corner, "crimson"))
+}
+
+fn halves(outline: Outline) -> List<Html> {
+  ruler = outline.ruler(0.01)
+  (first, second) = outline.split(ruler.position_at(ruler.length() / 3.0))
+  [stroke(first, "crimson"), stroke(second, "royalblue"), dot(first.end(), "black")]
+}
+
+fn boxed(outline: Outline) -> List<Html> {
+  bezier.Bounds { min: low, max: high } = outline.bounds()
+  [polyline([low, xy(high.x, low.y), high, xy(low.x, high.y), low], "seagreen")]
+}
+
+fn sampled(outline: Outline) -> List<Html> {
+  outline.ruler(0.01).sample(36).map(point => dot(point, "royalblue"))
+}
+
+fn dashed(outline: Outline) -> List<Html> {
+  // This stretches the pattern to fit the outline a whole number of times.
+  ruler = outline.ruler(0.01)
+  unit = ruler.length() / (14.0 * 5.0)
+  ruler.dash([3.0 * unit, unit, 0.0, unit], 1.5 * unit).map(dash => stroke(dash, "darkorange"))
+}
+
+fn nearest_points(outline: Outline) -> List<Html> {
+  var marks = List<Html>()
+  for target in [xy(15, 25), xy(85, 15), xy(140, 75), xy(90, 125), xy(170, 165), xy(30, 160)] {
+    marks.push(polyline([target, outline.nearest(target, 0.01).point], "purple"))
+    marks.push(dot(target, "purple"))
+  }
+
+  marks
+}
+
+fn pair(point: Point) -> Text { "{point.x.to_fixed(2)},{point.y.to_fixed(2)}" }
+
+fn stroke(outline: Outline, color: Str) -> Html {
+  steps = outline.segments().map(segment => match segment {
+    :line_to(end) => "L{pair(end)}"
+    :quadratic_to(control, end) => "Q{pair(control)} {pair(end)}"
+    :cubic_to(first, second, end) => "C{pair(first)} {pair(second)} {pair(end)}"
+  })
+
+  drawing = "M{pair(outline.start())}{steps.join("")}"
+  "<path d='{drawing}' stroke='{color}' stroke-width='3'/>"
+}
+
+fn polyline(points: [Point], color: Str) -> Html {
+  "<polyline points='{points.map(pair).join(" ")}' stroke='{color}'/>"
+}
+
+fn dot(point: Point, color: Str) -> Html {
+  "<circle cx='{point.x.to_fixed(2)}' cy='{point.y.to_fixed(2)}' r='2.5' fill='{color}'/>"
+}
+
+fn main() {
+  outline = heart()
+  panels = [
+    ("flatten", flattened(outline)),
+    ("split", halves(outline)),
+    ("bounds", boxed(outline)),
+    ("sample", sampled(outline)),
+    ("dash", dashed(outline)),
+    ("nearest", nearest_points(outline)),
+  ]
+
+  var groups = List<Html>()
+  for i, (title, marks) in panels {
+    groups.push("""
+      <g transform="translate({i % 3 * 200} {i / 3 * 220})">
+        {stroke(outline, "#eee")}{marks}
+        <text x="100" y="202" fill="black">{title}</text>
+      </g>
+      """)
+  }
+
+  picture: Html = """
+    <svg xmlns="http://www.w3.org/2000/svg" viewBox="0 0 600 440" fill="none" stroke-linecap="round"
+      stroke-linejoin="round" font-family="sans-serif" text-anchor="middle">{groups}</svg>
+    """
+  Console.print(picture.text())
+}
