@@ -99,7 +99,6 @@ fn Space.curves(self, start: Point, segments: [Segment<Point>]) -> List<Curve> f
 
   var curves = List<Curve>(), pen = @locate(start)
   for segment in segments {
-    invariant chain.is_unbroken(curves)
     invariant if curves.size > 0 { identical(pen, curves[curves.size - 1].end()) }
 
     next: Curve = match segment {

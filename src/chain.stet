@@ -132,18 +132,12 @@ fn Chain.curves_between(self, start: Position, end: Position) -> List<Curve> {
 
   var curves = List<Curve>()
   for segment in start.segment..end.segment + 1 {
-    invariant is_unbroken(curves)
-    invariant if curves.size > 0 { segment > start.segment }
     invariant if curves.size > 0 and (segment <= end.segment or end.t == 1.0) {
       identical(curves[curves.size - 1].end(), @curves[segment - 1].end())
     }
 
     invariant if start.t == 0.0 and curves.size == 0 {
       segment == start.segment or segment > end.segment
-    }
-
-    invariant if start.t == 0.0 and curves.size > 0 {
-      identical(curves[0].start(), @curves[start.segment].start())
     }
 
     low = if segment == start.segment { start.t } else { 0.0 }

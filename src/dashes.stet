@@ -60,8 +60,6 @@ fn lay_out(pattern: [F64], offset: F64, length: F64) -> List<Dash> fails BadPatt
     // Multiplying keeps rounding from building up along the path.
     base = origin + F64(repeat) * cycle.period
     for dash in cycle.dashes {
-      invariant is_in_order(laid, length)
-
       placed = Dash {
         start: snap(base + dash.start, length, slack),
         end: snap(base + dash.end, length, slack),

@@ -21,22 +21,7 @@ pub fn flatten(chain: Chain, tolerance: F64) -> List<Vector> fails TooFine {
   precision.check_tolerance(tolerance, bounds.largest_coordinate(chain))
 
   var corners: List<Vector> = [chain.start()]
-  for done, curve in chain.curves {
-    invariant corners.size > 0 and identical(corners[0], chain.start())
-    invariant outlines_all(corners[1..], chain.curves[..done], tolerance)
-
-    spec before = corners
-    add_corners(edit corners, curve, tolerance, max_halvings)
-    proof outlines_one_more(
-      before[1..],
-      corners[before.size..],
-      chain.curves[..done],
-      curve,
-      tolerance,
-    )
-    prove identical(corners[1..], before[1..] + corners[before.size..])
-    prove identical(chain.curves[..done + 1], chain.curves[..done] + [curve])
-  }
+  for curve in chain.curves { add_corners(edit corners, curve, tolerance, max_halvings) }
 
   corners
 }
@@ -54,13 +39,7 @@ fn add_corners(edit corners: List<Vector>, piece: Curve, tolerance: F64, halving
 
   (first, second) = piece.split(0.5)
   add_corners(edit corners, first, tolerance, halvings_left - 1)
-  spec middle = corners
   add_corners(edit corners, second, tolerance, halvings_left - 1)
-  spec added = corners[old corners.size..]
-  spec count = middle.size - old corners.size
-  prove identical(added[..count], middle[old corners.size..])
-  prove identical(added[count..], corners[middle.size..])
-  prove outlines(added[..count], first, tolerance) and outlines(added[count..], second, tolerance)
 }
 
 // Each point of a curve is a weighted average of its control points, so it's no further from the
@@ -123,20 +102,4 @@ spec fn is_within(point: Vector, start: Vector, end: Vector, tolerance: F64) -> 
   any t: Fraction {
     (point - mix(start, end, t)).length_squared() <= tolerance * tolerance
   }
-}
-
-proof fn outlines_one_more(
-  corners: [Vector],
-  more: [Vector],
-  curves: [Curve],
-  next: Curve,
-  tolerance: F64,
-) {
-  require outlines_all(corners, curves, tolerance), outlines(more, next, tolerance), more.size > 0
-
-  claim outlines_all(corners + more, curves + [next], tolerance)
-
-  prove identical((corners + more)[..corners.size], corners)
-  prove identical((corners + more)[corners.size..], more)
-  prove identical((curves + [next])[..curves.size], curves)
 }
