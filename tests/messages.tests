@@ -1,0 +1,18 @@
+import ./shapes { arch, at, plane, xy }
+
+fn message<T, E: Shown>(call: fn() -> T fails E) -> Text {
+  _ = call() catch failure { return "{failure}" }
+  "no failure"
+}
+
+test "each refusal says what was wrong" {
+  path = arch()
+  ruler = path.ruler(0.1)
+  expect message(() => plane.path(xy(F64.nan(), 0), []))
+    == "a coordinate has to be between -1e100 and 1e100, and NaN isn't"
+  expect message(() => path.point_at(at(2, 0.5))) == "the path has no t = 0.5 on segment 2"
+  expect message(() => path.flatten(0)) == "this path can't be worked to within 0, only to 1e-10"
+  expect message(() => ruler.point_at(F64.nan()))
+    == "a distance along a path has to be finite, and NaN isn't"
+  expect message(() => ruler.dash([1, -2])) == "a dash or a gap can't have a length of -2"
+}
