@@ -29,3 +29,5 @@
   path's length from an end of the path counts as being there, and a gap that short is no gap.
 - A pattern is refused if it adds up to less than 1e-12 of the path's length, or is empty.
 - A path of no length has one dash, a dot, unless it starts in a gap.
+- A dash's ends also carry the rounding of the pattern's own numbers, about 1e-16 of its total or of
+  the offset, which only shows if those are vastly longer than the path.
