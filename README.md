@@ -65,7 +65,8 @@ one, with t from 0 to 1. bezier.stet describes each call in full.
 - A coordinate fails with `BadCoordinate` unless it's between -1e100 and 1e100.
 - Where a curve bulges out to a side of its bounds, that side is rounded outward by about 1e-14 of
   the coordinates, so the arch above has a top a hair over 75.
-- Nothing but memory limits how many samples or dashes you can ask for.
+- Nothing but memory limits how many samples or dashes you can ask for. The time that dashing takes
+  goes with the number of dashes that you get, and not with how often the pattern repeats.
 
 ## What's proved
 These are about the package's own F64 coordinates. Converting to and from your points is only tested.

@@ -20,33 +20,61 @@ BadPattern is Shown {
 // Where a dash starts and ends, as distances.
 data Dash { start: F64, end: F64 }
 
-// The dashes in one repeat of a pattern, and that repeat's length.
-data Cycle { dashes: List<Dash>, period: F64 }
+// One dash of a pattern, and whether it's joined to the one before, by a gap too short to count.
+data Stroke { dash: Dash, is_joined: Bool }
+
+// The strokes in one repeat of a pattern, and that repeat's length.
+data Cycle { strokes: List<Stroke>, period: F64 }
 
 // As in SVG, a pattern with an odd number of lengths is used twice, with dashes and gaps swapped.
-fn Cycle.of(pattern: [F64]) -> Cycle fails BadPattern {
-  var dashes = List<Dash>(), period = 0.0, is_dash = true
+//
+// Whether a gap counts is decided here, from its own length. Once it's placed, rounding may have
+// opened or closed it.
+fn Cycle.of(pattern: [F64], slack: F64) -> Cycle fails BadPattern {
+  var strokes = List<Stroke>(), period = 0.0, is_dash = true, previous = pattern.last() else 0.0
   for _ in 0..1 + pattern.size % 2 {
     for length in pattern {
       if not (length >= 0.0 and length.is_finite()) { fail :bad_length(length) }
-      if is_dash { dashes.push(Dash { start: period, end: period + length }) }
+      if is_dash {
+        dash = Dash { start: period, end: period + length }
+        add_stroke(edit strokes, Stroke { dash, is_joined: previous <= slack })
+      }
+
       period += length
-      is_dash = not is_dash
+      (is_dash, previous) = (not is_dash, length)
     }
   }
 
   if not period.is_finite() { fail :too_long }
-  Cycle { dashes, period }
+  Cycle { strokes, period }
+}
+
+// Merges the inside of a run of joined strokes, so that a repeat costs a few steps for each gap.
+// The run's first and last stay apart, since either may be a dot that falls on an end of the path.
+fn add_stroke(edit strokes: List<Stroke>, stroke: Stroke) {
+  last = strokes.size - 1
+  if last >= 1 and stroke.is_joined and strokes[last].is_joined and strokes[last - 1].is_joined {
+    strokes[last - 1].dash.end = strokes[last].dash.end
+    strokes[last] = stroke
+  } else {
+    strokes.push(stroke)
+  }
 }
 
 // Returns the dashes that fall between 0 and the length, with any that touch joined into one.
 fn lay_out(pattern: [F64], offset: F64, length: F64) -> List<Dash> fails BadPattern {
   claim if succeeds { is_in_order(result, length) }
 
-  cycle = Cycle.of(pattern)
   slack = precision.finest(length)
+  cycle = Cycle.of(pattern, slack)
   if not offset.is_finite() { fail :bad_offset(offset) }
   if cycle.period < slack { fail :too_short(slack) }
+
+  // A pattern with no gap may repeat 1e12 times to give one dash. Any other gives one each time.
+  if cycle.strokes.all(stroke => stroke.is_joined) {
+    endless = Dash { start: 0.0, end: F64.infinity() }
+    return [clip(endless, length) else panic("a length is never negative")]
+  }
 
   // Keeping the offset's sign keeps this exact, even if the period is far larger than the offset.
   origin = -offset.abs().floor_mod(cycle.period).copysign(offset)
@@ -59,13 +87,13 @@ fn lay_out(pattern: [F64], offset: F64, length: F64) -> List<Dash> fails BadPatt
 
     // Multiplying keeps rounding from building up along the path.
     base = origin + F64(repeat) * cycle.period
-    for dash in cycle.dashes {
+    for Stroke { dash, is_joined } in cycle.strokes {
       placed = Dash {
         start: snap(base + dash.start, length, slack),
         end: snap(base + dash.end, length, slack),
       }
 
-      if clip(placed, length) is some(part) { add_or_join(edit laid, part, slack) }
+      if clip(placed, length) is some(part) { add_or_join(edit laid, part, is_joined) }
     }
   }
 
@@ -93,9 +121,8 @@ fn clip(dash: Dash, length: F64) -> Dash? {
   if part.start < part.end or (part.start == part.end and is_dot) { part } else { none }
 }
 
-fn add_or_join(edit laid: List<Dash>, dash: Dash, slack: F64) {
-  if edit laid.last() is some(last)
-      and (dash.start <= last.end or dash.start.is_near(last.end, slack)) {
+fn add_or_join(edit laid: List<Dash>, dash: Dash, is_joined: Bool) {
+  if edit laid.last() is some(last) and (is_joined or dash.start <= last.end) {
     last.end = max(last.end, dash.end)
   } else {
     laid.push(dash)

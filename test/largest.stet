@@ -57,6 +57,7 @@ fn check_long_path(size: Size) {
   })
 
   check("dash", () => ruler.dash([0.7 * step, 0.3 * step], 0.2 * step).size == size)
+  check("dash with no gap", () => ruler.dash([1e-11, 0]) is [whole] and whole.is_closed())
 }
 
 fn check_finest_outline() {

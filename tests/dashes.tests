@@ -33,6 +33,39 @@ test "a dash of no length is a dot, and a gap of no length is no gap" {
   expect dashes_on_line(16, [0.1, 0]) == [(0.0, 16.0)]
 }
 
+// Laying these out a repeat at a time would take from seconds to hours.
+test "a pattern with no gap gives its one dash at once, however often it repeats" {
+  gap = each(0.0, 1e-10, 2e-10)
+  expect dashes_on_line(200, [each(1e-6, 1e-7, 2e-10), gap], each(0.0, -0.3)) == [(0.0, 200.0)]
+  expect dashes_on_line(200, each([2e-10], [0, 2e-10, 1e-10, gap])) == [(0.0, 200.0)]
+}
+
+test "dashes that are joined don't cost time in every repeat" {
+  // 100,000 dashes run together, and then there's one gap.
+  pattern = List.filled_by(200_000, i => if i == 199_999 or i % 2 == 0 { 1.0 } else { 0.0 })
+  line = plane.path(xy(0, 0), [:line_to(xy(100_001.0 * 131_072.0, 0))])
+  dashes = line.ruler(1).dash(pattern)
+  expect dashes.size == 131_072
+  expect dashes[1].start() == xy(100_001, 0) and dashes[1].end().x.is_near(200_001.0, 1e-9)
+}
+
+test "a gap is only kept if it's longer than 1e-12 of the path" {
+  expect dashes_on_line(1, [0.3, 1e-12]).size == 1
+  expect dashes_on_line(1, [0.3, 1.000001e-12]).size == 4
+  expect dashes_on_line(1, [0.2, 1e-12, 0.2, 0.05]).size == 3
+}
+
+test "rounding doesn't open a gap of no length, even in a pattern far longer than the path" {
+  offset = -F64(each(1..20)) / 7.0
+  expect dashes_on_line(16, [1e10, 0], offset).size == 1
+  expect dashes_on_line(16, [1, 1, 1e10, 0], offset).size == 2
+}
+
+test "a dot on an end of the path is kept, even if it's joined to a dash that's outside" {
+  expect dashes_on_line(2, [1, 0, 1, 0, 1, 0, 1, 0, 0, 4], 4) == [(0.0, 0.0)]
+  expect dashes_on_line(2, [0, 0, 1, 0, 1, 0, 1, 0, 1, 4], -2) == [(2.0, 2.0)]
+}
+
 test "a path of no length has a dash unless it starts in a gap" {
   expect dashes_on_line(0, [1, 1]) == [(0.0, 0.0)]
   expect dashes_on_line(0, [1, 1], 1).is_empty()
