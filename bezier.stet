@@ -156,6 +156,14 @@ pub fn Path.direction_at(self, position: Position) -> Direction? fails BadPositi
 
 // Cuts the path into the open paths before and after a position. They meet exactly at its point.
 pub fn Path.split(self, position: Position) -> (Path<Point>, Path<Point>) fails BadPosition {
+  claim succeeds == (0 <= position.segment < @segment_count() and 0.0 <= position.t <= 1.0)
+  claim if succeeds {
+    @chain.splits_into(position, result.0.chain, result.1.chain)
+      and @chain.meets_at(position, result.0.chain, result.1.chain)
+      and identical(result.0.space, @space)
+      and identical(result.1.space, @space)
+  }
+
   @chain.check(position)
   (before, after) = @chain.split(position)
   (Path { space: @space, chain: before }, Path { space: @space, chain: after })

@@ -76,10 +76,8 @@ pub fn Chain.point_at(self, position: Position) -> Vector {
 pub fn Chain.split(self, position: Position) -> (Chain, Chain) {
   require @has(position)
 
-  // The halves have the same curves in the same order, apart from the one that's cut.
-  claim identical(result.0.curves + result.1.curves, @curves)
-    or is_cut(@curves, position, result.0.curves, result.1.curves)
-  claim if 0.0 < position.t < 1.0 { is_cut(@curves, position, result.0.curves, result.1.curves) }
+  claim @splits_into(position, result.0, result.1)
+  claim @meets_at(position, result.0, result.1)
 
   Position { segment, t } = position
   if t == 0.0 and segment > 0 { return @split_before(segment) }
@@ -92,10 +90,28 @@ pub fn Chain.split(self, position: Position) -> (Chain, Chain) {
   (open(first), open(second))
 }
 
-spec fn is_cut(whole: [Curve], at: Position, first: [Curve], second: [Curve]) -> Bool {
-  0 <= at.segment < whole.size
-    and identical(first, whole[..at.segment] + [whole[at.segment].split(at.t).0])
-    and identical(second, [whole[at.segment].split(at.t).1] + whole[at.segment + 1..])
+// The halves are open, and have the same curves in the same order, apart from the one at the
+// position, which is cut there unless the position is a joint.
+pub spec fn Chain.splits_into(self, at: Position, first: Chain, second: Chain) -> Bool {
+  if not @has(at) or first.is_closed or second.is_closed { return false }
+
+  joint = if at.t == 1.0 { at.segment + 1 } else { at.segment }
+  if (at.t == 0.0 or at.t == 1.0) and 0 < joint < @curves.size {
+    return identical(first.curves, @curves[..joint]) and identical(second.curves, @curves[joint..])
+  }
+
+  (before, after) = @curves[at.segment].split(at.t)
+  identical(first.curves, @curves[..at.segment] + [before])
+    and identical(second.curves, [after] + @curves[at.segment + 1..])
+}
+
+// The first half runs from the chain's start to the position's point, and the second from there on.
+pub spec fn Chain.meets_at(self, at: Position, first: Chain, second: Chain) -> Bool {
+  @has(at)
+    and identical(first.start(), @start())
+    and meet(first.end(), @point_at(at))
+    and meet(second.start(), @point_at(at))
+    and identical(second.end(), @end())
 }
 
 fn Chain.split_before(self, segment: Int) -> (Chain, Chain) {

@@ -29,6 +29,14 @@ pub fn Curve.end(self) -> Vector {
   }
 }
 
+pub spec fn Curve.is_dot(self) -> Bool {
+  match self {
+    :line(a, b) => identical(a, b)
+    :quadratic(a, b, c) => identical(a, b) and identical(a, c)
+    :cubic(a, b, c, d) => identical(a, b) and identical(a, c) and identical(a, d)
+  }
+}
+
 // The length of the polyline through the control points, which the curve's own never exceeds.
 pub fn Curve.polygon_length(self) -> F64 {
   match self {
@@ -54,6 +62,8 @@ pub fn Curve.point_at(self, t: F64) -> Vector {
 pub fn Curve.split(self, t: F64) -> (Curve, Curve) {
   claim identical(result.0.start(), @start()) and identical(result.1.end(), @end())
   claim identical(result.0.end(), @point_at(t)) and identical(result.1.start(), @point_at(t))
+  claim if t == 0.0 { result.0.is_dot() and identical(result.1, self) }
+  claim if t == 1.0 { identical(result.0, self) and result.1.is_dot() }
 
   match self {
     :line(a, b) => {
