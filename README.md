@@ -72,9 +72,11 @@ one, with t from 0 to 1. bezier.stet describes each call in full.
 These are about the package's own F64 coordinates. Converting to and from your points is only tested.
 - No path has a gap between its segments, whether it was built, split or dashed, and a closed path
   ends where it starts.
-- A split keeps every other segment as it was, and the halves of the one that's cut meet exactly.
-  When the cut is inside a segment, each half traces the original to within 1e-7 on each axis, for
-  coordinates up to a million. Larger ones, and the shapes of sections, are only tested.
+- `split` refuses exactly the positions that aren't on the path. It keeps every other segment as it
+  was, and its halves meet exactly, at the point of the position that you gave, even at a joint.
+  When the cut is inside a segment, each half traces the original on each axis to within 1e-13 of
+  the segment's largest coordinate on that axis, if that's from 1e-40 to 1e20. A smaller one counts
+  as 1e-40. Larger ones, and the shapes of sections, are only tested.
 - Each edge of a flattened outline is the chord of a piece whose control points are within the
   tolerance of that chord, and those pieces come from halving the path's segments, in order, with
   none left out. That the curve then stays as near as its control points is a standard theorem, which

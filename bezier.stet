@@ -15,6 +15,8 @@ import ./src/dashes
 import ./src/flattening
 import ./src/nearest
 import ./src/precision
+import ./src/proofs/tracing
+import ./src/textbook
 import ./src/velocity
 
 pub type Position = chain.Position
@@ -162,6 +164,14 @@ pub fn Path.split(self, position: Position) -> (Path<Point>, Path<Point>) fails 
       and @chain.meets_at(position, result.0.chain, result.1.chain)
       and identical(result.0.space, @space)
       and identical(result.1.space, @space)
+  }
+
+  claim if succeeds and 0.0 < position.t < 1.0 {
+    whole = @chain.curves[position.segment]
+    textbook.traces(result.0.chain.curves[position.segment], whole, 0.0, position.t)
+      and textbook.traces(result.1.chain.curves[0], whole, position.t, 1.0)
+  } by {
+    tracing.halves_trace_the_curve(@chain.curves[position.segment], position.t)
   }
 
   @chain.check(position)

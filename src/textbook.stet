@@ -1,0 +1,57 @@
+// The true curve, and the package's promises about it. None of this is compiled, and none of it
+// uses the code that it judges.
+//
+// Rounding goes with the size of the numbers, so each promise is for any `size` that no coordinate
+// exceeds. The prover only follows rounding within a range, which is what limits that size.
+import vectors { Axis }
+import ./curve { Curve, Fraction }
+
+// The definition of a Bézier curve: its control points, weighted by the Bernstein polynomials.
+pub spec fn coordinate(curve: Curve, axis: Axis, t: F64) -> F64 {
+  match curve {
+    :line(a, b) => linear(a.component(axis), b.component(axis), t)
+    :quadratic(a, b, c) => quadratic(a.component(axis), b.component(axis), c.component(axis), t)
+    :cubic(a, b, c, d) =>
+      cubic(a.component(axis), b.component(axis), c.component(axis), d.component(axis), t)
+  }
+}
+
+pub spec fn linear(a: F64, b: F64, t: F64) -> F64 { (1.0 - t) * a + t * b }
+
+pub spec fn quadratic(a: F64, b: F64, c: F64, t: F64) -> F64 {
+  s = 1.0 - t
+  s * s * a + 2.0 * s * t * b + t * t * c
+}
+
+pub spec fn cubic(a: F64, b: F64, c: F64, d: F64, t: F64) -> F64 {
+  s = 1.0 - t
+  s * s * s * a + 3.0 * s * s * t * b + 3.0 * s * t * t * c + t * t * t * d
+}
+
+// On this axis, no control point is further from zero than the size.
+pub spec fn fits(curve: Curve, axis: Axis, size: F64) -> Bool {
+  match curve {
+    :line(a, b) => a.component(axis).abs() <= size and b.component(axis).abs() <= size
+    :quadratic(a, b, c) => a.component(axis).abs() <= size
+      and b.component(axis).abs() <= size
+      and c.component(axis).abs() <= size
+    :cubic(a, b, c, d) => a.component(axis).abs() <= size
+      and b.component(axis).abs() <= size
+      and c.component(axis).abs() <= size
+      and d.component(axis).abs() <= size
+  }
+}
+
+// Every point of the part is the whole's point at the matching parameter, from low to high.
+pub spec fn traces(part: Curve, whole: Curve, low: F64, high: F64) -> Bool {
+  every axis: Axis {
+    every size: F64 {
+      every u: Fraction {
+        if 1e-40 <= size <= 1e20 and fits(whole, axis, size) {
+          coordinate(part, axis, u)
+            .is_near(coordinate(whole, axis, low + (high - low) * u), 1e-13 * size)
+        }
+      }
+    }
+  }
+}
