@@ -1,7 +1,7 @@
 // Turns curves into polylines, by halving each one until its pieces are flat enough.
 import ./bounds
 import ./chain { Chain }
-import ./curve { Curve, Fraction, Vector, fraction_along, mix }
+import ./curve { Curve, Fraction, Vector, fraction_along }
 import ./precision { TooFine }
 
 // Each halving brings the control points four times closer to the chord, so about 22 of them reach
@@ -61,7 +61,7 @@ fn is_flat(piece: Curve, tolerance: F64) -> Bool {
 fn is_near_chord(point: Vector, start: Vector, end: Vector, tolerance: F64) -> Bool {
   claim if result { is_within(point, start, end, tolerance) }
 
-  foot = mix(start, end, fraction_along(point, start, end))
+  foot = start + (end - start) * fraction_along(point, start, end)
   (point - foot).length_squared() <= tolerance * tolerance
 }
 
@@ -90,7 +90,7 @@ spec fn outlines(corners: [Vector], piece: Curve, tolerance: F64) -> Bool {
   }
 }
 
-spec fn hugs_chord(piece: Curve, tolerance: F64) -> Bool {
+pub spec fn hugs_chord(piece: Curve, tolerance: F64) -> Bool {
   (if piece is :quadratic(a, b, c) { is_within(b, a, c, tolerance) })
     and (if piece is :cubic(a, b, c, d) {
       is_within(b, a, d, tolerance) and is_within(c, a, d, tolerance)
@@ -100,6 +100,6 @@ spec fn hugs_chord(piece: Curve, tolerance: F64) -> Bool {
 // Some point between the start and the end is within the tolerance of this one.
 spec fn is_within(point: Vector, start: Vector, end: Vector, tolerance: F64) -> Bool {
   any t: Fraction {
-    (point - mix(start, end, t)).length_squared() <= tolerance * tolerance
+    (point - (start + (end - start) * t)).length_squared() <= tolerance * tolerance
   }
 }

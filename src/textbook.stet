@@ -28,6 +28,14 @@ pub spec fn cubic(a: F64, b: F64, c: F64, d: F64, t: F64) -> F64 {
   s * s * s * a + 3.0 * s * s * t * b + 3.0 * s * t * t * c + t * t * t * d
 }
 
+// One curve's point at t is within the distance of another's point at u.
+pub spec fn are_within(first: Curve, t: F64, second: Curve, u: F64, distance: F64) -> Bool {
+  x = coordinate(first, 0, t) - coordinate(second, 0, u)
+  y = coordinate(first, 1, t) - coordinate(second, 1, u)
+  z = coordinate(first, 2, t) - coordinate(second, 2, u)
+  x * x + y * y + z * z <= distance * distance
+}
+
 // On this axis, no control point is further from zero than the size.
 pub spec fn fits(curve: Curve, axis: Axis, size: F64) -> Bool {
   match curve {
@@ -42,6 +50,10 @@ pub spec fn fits(curve: Curve, axis: Axis, size: F64) -> Bool {
   }
 }
 
+pub spec fn fits_all_axes(curve: Curve, size: F64) -> Bool {
+  fits(curve, 0, size) and fits(curve, 1, size) and fits(curve, 2, size)
+}
+
 // Every point of the part is the whole's point at the matching parameter, from low to high.
 pub spec fn traces(part: Curve, whole: Curve, low: F64, high: F64) -> Bool {
   every axis: Axis {
@@ -54,4 +66,9 @@ pub spec fn traces(part: Curve, whole: Curve, low: F64, high: F64) -> Bool {
       }
     }
   }
+}
+
+// How far an outline can be from the curve. Only the very finest tolerances need room for rounding.
+pub spec fn leeway(tolerance: F64, size: F64) -> F64 {
+  if tolerance >= 1e-10 * size { tolerance } else { tolerance + 5e-12 * size }
 }
