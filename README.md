@@ -77,10 +77,11 @@ These are about the package's own F64 coordinates. Converting to and from your p
   When the cut is inside a segment, each half traces the original on each axis to within 1e-13 of
   the segment's largest coordinate on that axis, if that's from 1e-40 to 1e20. A smaller one counts
   as 1e-40. Larger ones, and the shapes of sections, are only tested.
-- Each edge of a flattened outline is the chord of a piece whose control points are within the
-  tolerance of that chord, and those pieces come from halving the path's segments, in order, with
-  none left out. That the curve then stays as near as its control points is a standard theorem, which
-  is only tested here.
+- Every point of the true curve is within the tolerance of the outline that `flatten` gives, and
+  every point of the outline is within it of the curve. That includes all rounding, unless the
+  tolerance is under 1e-10 of the largest coordinate, when it may be over by 5e-12 of that. It's for
+  tolerances from 1e-20 to 1e20 and coordinates up to 1e20. At any size, each edge is the chord of a
+  piece whose control points are within the tolerance of it, in order, with no piece left out.
 - `flatten` refuses exactly the tolerances that are too fine for the largest coordinate that it
   found. Finding that coordinate is only tested.
 - The distances at which dashes are laid are on the path, in order, and don't overlap. That they

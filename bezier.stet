@@ -212,6 +212,16 @@ pub fn Path.bounds(self) -> Bounds<Point> {
 //
 // A tolerance is refused if it's less than 1e-12 of the path's largest coordinate, or than 1e-100.
 pub fn Path.flatten(self, tolerance: F64) -> List<Point> fails TooFine {
+  spec size = bounds.largest_coordinate(@chain)
+
+  claim succeeds == (tolerance >= size * 1e-12 and tolerance >= 1e-100)
+  claim if succeeds {
+    corners = flattening.flatten(@chain, tolerance)
+    textbook.keeps_tolerance(corners, @chain.curves, tolerance)
+      and result.size == corners.size
+      and every i, corner in corners { identical(result[i], @space.build(corner)) }
+  }
+
   flattening.flatten(@chain, tolerance).map(corner => @space.build(corner))
 }
 

@@ -3,10 +3,12 @@ import ./bounds
 import ./chain { Chain }
 import ./curve { Curve, Fraction, Vector, fraction_along }
 import ./precision { TooFine }
+import ./proofs/outlining
+import ./textbook
 
 // Each halving brings the control points four times closer to the chord, so about 22 of them reach
 // the finest tolerance.
-const max_halvings = 40
+pub const max_halvings = 40
 
 pub fn flatten(chain: Chain, tolerance: F64) -> List<Vector> fails TooFine {
   spec size = bounds.largest_coordinate(chain)
@@ -16,6 +18,10 @@ pub fn flatten(chain: Chain, tolerance: F64) -> List<Vector> fails TooFine {
     result.size > 0
       and identical(result[0], chain.start())
       and outlines_all(result[1..], chain.curves, tolerance)
+  }
+
+  claim if succeeds { textbook.keeps_tolerance(result, chain.curves, tolerance) } by {
+    outlining.outline_keeps_tolerance(result, chain.curves, tolerance)
   }
 
   precision.check_tolerance(tolerance, bounds.largest_coordinate(chain))
@@ -32,7 +38,7 @@ fn add_corners(edit corners: List<Vector>, piece: Curve, tolerance: F64, halving
   decreases halvings_left
 
   claim corners.size > old corners.size and identical(corners[..old corners.size], old corners)
-  claim outlines(corners[old corners.size..], piece, tolerance)
+  claim outlines(corners[old corners.size..], piece, tolerance, halvings_left)
 
   if is_flat(piece, tolerance) { return corners.push(piece.end()) }
   if halvings_left == 0 { panic("a tolerance that was accepted can be reached") }
@@ -68,25 +74,29 @@ fn is_near_chord(point: Vector, start: Vector, end: Vector, tolerance: F64) -> B
 // The claims above are written in terms of these definitions, which are never compiled.
 
 // The corners come in one run for each curve, in order, and each run outlines its curve.
-spec fn outlines_all(corners: [Vector], curves: [Curve], tolerance: F64) -> Bool {
+pub spec fn outlines_all(corners: [Vector], curves: [Curve], tolerance: F64) -> Bool {
   last = curves.last() else return corners.size == 0
   any count in 0..corners.size {
     outlines_all(corners[..count], curves[..curves.size - 1], tolerance)
-      and outlines(corners[count..], last, tolerance)
+      and outlines(corners[count..], last, tolerance, max_halvings)
   }
 }
 
 // The corners are the ends of pieces that make up the whole curve, and that each hug their chord.
-spec fn outlines(corners: [Vector], piece: Curve, tolerance: F64) -> Bool {
+pub spec fn outlines(corners: [Vector], piece: Curve, tolerance: F64, halvings_left: Int) -> Bool {
   decreases corners.size
+
+  claim if result {
+    corners.size > 0 and identical(corners[corners.size - 1], piece.end())
+  }
 
   if corners.size == 1 {
     return identical(corners[0], piece.end()) and hugs_chord(piece, tolerance)
   }
 
-  any count in 1..corners.size {
-    outlines(corners[..count], piece.split(0.5).0, tolerance)
-      and outlines(corners[count..], piece.split(0.5).1, tolerance)
+  halvings_left > 0 and any count in 1..corners.size {
+    outlines(corners[..count], piece.split(0.5).0, tolerance, halvings_left - 1)
+      and outlines(corners[count..], piece.split(0.5).1, tolerance, halvings_left - 1)
   }
 }
 

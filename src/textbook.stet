@@ -4,7 +4,7 @@
 // Rounding goes with the size of the numbers, so each promise is for any `size` that no coordinate
 // exceeds. The prover only follows rounding within a range, which is what limits that size.
 import vectors { Axis }
-import ./curve { Curve, Fraction }
+import ./curve { Curve, Fraction, Vector }
 
 // The definition of a Bézier curve: its control points, weighted by the Bernstein polynomials.
 pub spec fn coordinate(curve: Curve, axis: Axis, t: F64) -> F64 {
@@ -65,6 +65,40 @@ pub spec fn traces(part: Curve, whole: Curve, low: F64, high: F64) -> Bool {
         }
       }
     }
+  }
+}
+
+// No point of the curves is further than the tolerance from the polyline through the corners, and
+// no point of that polyline is further than it from the curves.
+pub spec fn keeps_tolerance(corners: [Vector], curves: [Curve], tolerance: F64) -> Bool {
+  every size: F64 {
+    if 1e-20 <= size <= 1e20
+        and 1e-20 <= tolerance <= 1e20
+        and every curve in curves { fits_all_axes(curve, size) } {
+      distance = leeway(tolerance, size)
+      (every curve in curves {
+        every t: Fraction { is_near_outline(curve, t, corners, distance) }
+      })
+        and every i in 1..corners.size {
+          any curve in curves {
+            is_near_curve(:line(corners[i - 1], corners[i]), curve, distance)
+          }
+        }
+    }
+  }
+}
+
+pub spec fn is_near_outline(curve: Curve, t: F64, corners: [Vector], distance: F64) -> Bool {
+  any i in 1..corners.size {
+    any share: Fraction {
+      are_within(curve, t, :line(corners[i - 1], corners[i]), share, distance)
+    }
+  }
+}
+
+pub spec fn is_near_curve(edge: Curve, curve: Curve, distance: F64) -> Bool {
+  every share: Fraction {
+    any t: Fraction { are_within(curve, t, edge, share, distance) }
   }
 }
 
