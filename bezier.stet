@@ -203,6 +203,12 @@ pub data Bounds<Point: Owned> { min: Point, max: Point }
 // Returns the smallest box that holds the path. A side that a curve bulges out to is rounded
 // outward, by about 1e-14 of that curve's coordinates, so that no computed point falls outside.
 pub fn Path.bounds(self) -> Bounds<Point> {
+  spec box = bounds.of_chain(@chain)
+
+  claim identical(result.min, @space.build(box.min))
+    and identical(result.max, @space.build(box.max))
+    and textbook.touches(box.min, box.max, @chain.curves)
+
   extent = bounds.of_chain(@chain)
   Bounds { min: @space.build(extent.min), max: @space.build(extent.max) }
 }

@@ -1,6 +1,9 @@
 // Tight bounding boxes, with sides along the axes.
+import vectors { Axis }
 import ./chain { Chain }
-import ./curve { Curve, Vector }
+import ./curve { Curve, Fraction, Vector }
+import ./proofs/sides
+import ./textbook { fits_all_axes }
 import ./velocity { Velocity }
 
 pub data Extent { min: Vector, max: Vector }
@@ -13,39 +16,69 @@ fn Extent.include(edit self, point: Vector) {
 }
 
 pub fn of_chain(chain: Chain) -> Extent {
+  claim textbook.touches(result.min, result.max, chain.curves)
+
   var extent = Extent.of(chain.start())
   for curve in chain.curves {
+    invariant every axis: Axis {
+      sides.is_a_side(extent.min.component(axis), chain.curves, axis)
+        and sides.is_a_side(extent.max.component(axis), chain.curves, axis)
+    }
+
     part = of_curve(curve)
     extent.include(part.min)
     extent.include(part.max)
   }
 
+  proof sides.sides_touch(extent, chain.curves)
   extent
 }
 
 // Rounding moves a computed point by less than this fraction of its curve's largest coordinate.
 const rounding_margin = 1e-14
 
-fn of_curve(curve: Curve) -> Extent {
-  var extent = Extent.of(curve.start())
-  extent.include(curve.end())
+pub fn of_curve(curve: Curve) -> Extent { rounded_outward(of_extremes(curve), of_controls(curve)) }
 
-  // Between its ends, a curve can only reach an extreme where it stops moving along that axis.
-  Velocity { constant, linear, quadratic } = Velocity.of(curve)
-  for axis in 0..3 {
-    for t in roots(quadratic.component(axis), linear.component(axis), constant.component(axis)) {
-      if 0.0 < t < 1.0 { extent.include(curve.point_at(t)) }
-    }
-  }
-
-  // Round outward, since a caller may size a bitmap by this box and then draw the curve in it. The
-  // curve can't pass its control points, so a side that none of them is beyond stays exact.
-  hull = of_controls(curve)
+// A caller may size a bitmap by this box and then draw the curve in it. The curve can't pass its
+// control points, so a side that none of them is beyond stays exact.
+pub fn rounded_outward(extent: Extent, hull: Extent) -> Extent {
   margin = hull.min.abs().max(hull.max.abs()).map(x => x * rounding_margin + F64.smallest_normal())
   Extent { min: (extent.min - margin).max(hull.min), max: (extent.max + margin).min(hull.max) }
 }
 
-fn of_controls(curve: Curve) -> Extent {
+pub fn of_extremes(curve: Curve) -> Extent {
+  claim result.is_reached_by(curve)
+
+  var extent = Extent.of(curve.point_at(0.0))
+  extent.include(curve.point_at(1.0))
+
+  // Between its ends, a curve can only reach an extreme where it stops moving along that axis.
+  Velocity { constant, linear, quadratic } = Velocity.of(curve)
+  for axis in 0..3 {
+    invariant extent.is_reached_by(curve)
+
+    for t in roots(quadratic.component(axis), linear.component(axis), constant.component(axis)) {
+      invariant extent.is_reached_by(curve)
+
+      if 0.0 < t < 1.0 { extent.include(curve.point_at(t)) }
+    }
+  }
+
+  extent
+}
+
+spec fn Extent.is_reached_by(self, curve: Curve) -> Bool {
+  every axis: Axis {
+    is_computed(@min.component(axis), curve, axis)
+      and is_computed(@max.component(axis), curve, axis)
+  }
+}
+
+pub spec fn is_computed(side: F64, curve: Curve, axis: Axis) -> Bool {
+  any t: Fraction { identical(side, curve.point_at(t).component(axis)) }
+}
+
+pub fn of_controls(curve: Curve) -> Extent {
   var extent = Extent.of(curve.start())
   extent.include(curve.end())
   match curve {
@@ -74,11 +107,34 @@ fn roots(a: F64, b: F64, c: F64) -> [F64; 2] {
 
 // The size of the largest coordinate of any control point, which sets how coarse rounding is.
 pub fn largest_coordinate(chain: Chain) -> F64 {
+  // It's the least size that every curve fits. None does if a coordinate is NaN.
+  claim every size: F64 {
+    if all_fit(chain.curves, size) { result <= size and all_fit(chain.curves, result) }
+  }
+
   var largest = 0.0
-  for curve in chain.curves {
-    hull = of_controls(curve)
-    largest = max(largest, hull.min.abs().max(hull.max.abs()).max_abs_component())
+  for done, curve in chain.curves {
+    invariant every size: F64 {
+      if all_fit(chain.curves, size) {
+        0.0 <= largest <= size and all_fit(chain.curves[..done], largest)
+      }
+    }
+
+    largest = max(largest, largest_of(curve))
   }
 
   largest
+}
+
+fn largest_of(curve: Curve) -> F64 {
+  claim every size: F64 {
+    if fits_all_axes(curve, size) { 0.0 <= result <= size and fits_all_axes(curve, result) }
+  }
+
+  hull = of_controls(curve)
+  hull.min.abs().max(hull.max.abs()).max_abs_component()
+}
+
+spec fn all_fit(curves: [Curve], size: F64) -> Bool {
+  every curve in curves { fits_all_axes(curve, size) }
 }

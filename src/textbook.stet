@@ -68,6 +68,22 @@ pub spec fn traces(part: Curve, whole: Curve, low: F64, high: F64) -> Bool {
   }
 }
 
+// On every axis, the curves come to each side of the box.
+pub spec fn touches(low: Vector, high: Vector, curves: [Curve]) -> Bool {
+  every axis: Axis {
+    every size: F64 {
+      if 1e-20 <= size <= 1e20 and every curve in curves { fits(curve, axis, size) } {
+        (any curve in curves { comes_to(curve, axis, low.component(axis), size) })
+          and any curve in curves { comes_to(curve, axis, high.component(axis), size) }
+      }
+    }
+  }
+}
+
+pub spec fn comes_to(curve: Curve, axis: Axis, side: F64, size: F64) -> Bool {
+  any t: Fraction { side.is_near(coordinate(curve, axis, t), 1e-13 * size) }
+}
+
 // No point of the curves is further than the tolerance from the polyline through the corners, and
 // no point of that polyline is further than it from the curves.
 pub spec fn keeps_tolerance(corners: [Vector], curves: [Curve], tolerance: F64) -> Bool {
