@@ -83,8 +83,8 @@ These are about the package's own F64 coordinates. Converting to and from your p
   tolerances from 1e-20 to 1e20 and coordinates up to 1e20. At any size, each edge is the chord of a
   piece whose control points are within the tolerance of it, in order, with no piece left out.
 - `flatten` refuses exactly the tolerances that are too fine for the path's largest coordinate.
-- The true curve touches every side of its `bounds`, to within 1e-13 of the largest coordinate on that
-  axis, for coordinates up to 1e20.
+- `bounds` contain the true curve to within 5e-12 of the largest coordinate on that axis, and it
+  touches every side to within 1e-13 of that, for coordinates up to 1e20.
 - The distances at which dashes are laid are on the path, in order, and don't overlap. That they
   follow the pattern, and that the path is cut at those distances, is only tested.
 - No index or curve parameter goes out of range, apart from a few internal assumptions that are

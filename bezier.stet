@@ -207,6 +207,7 @@ pub fn Path.bounds(self) -> Bounds<Point> {
 
   claim identical(result.min, @space.build(box.min))
     and identical(result.max, @space.build(box.max))
+    and textbook.contains(box.min, box.max, @chain.curves)
     and textbook.touches(box.min, box.max, @chain.curves)
 
   extent = bounds.of_chain(@chain)

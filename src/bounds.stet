@@ -2,6 +2,7 @@
 import vectors { Axis }
 import ./chain { Chain }
 import ./curve { Curve, Fraction, Vector }
+import ./proofs/containing
 import ./proofs/sides
 import ./textbook { fits_all_axes }
 import ./velocity { Velocity }
@@ -16,10 +17,15 @@ fn Extent.include(edit self, point: Vector) {
 }
 
 pub fn of_chain(chain: Chain) -> Extent {
+  claim textbook.contains(result.min, result.max, chain.curves)
   claim textbook.touches(result.min, result.max, chain.curves)
 
   var extent = Extent.of(chain.start())
-  for curve in chain.curves {
+  for done, curve in chain.curves {
+    invariant every each in chain.curves[..done] {
+      extent.holds(of_curve(each).min) and extent.holds(of_curve(each).max)
+    }
+
     invariant every axis: Axis {
       sides.is_a_side(extent.min.component(axis), chain.curves, axis)
         and sides.is_a_side(extent.max.component(axis), chain.curves, axis)
@@ -31,6 +37,7 @@ pub fn of_chain(chain: Chain) -> Extent {
   }
 
   proof sides.sides_touch(extent, chain.curves)
+  proof containing.extent_contains(extent, chain.curves)
   extent
 }
 
@@ -47,24 +54,55 @@ pub fn rounded_outward(extent: Extent, hull: Extent) -> Extent {
 }
 
 pub fn of_extremes(curve: Curve) -> Extent {
-  claim result.is_reached_by(curve)
+  claim result.is_reached_by(curve) and result.holds_turns(curve, 3)
 
   var extent = Extent.of(curve.point_at(0.0))
   extent.include(curve.point_at(1.0))
 
   // Between its ends, a curve can only reach an extreme where it stops moving along that axis.
-  Velocity { constant, linear, quadratic } = Velocity.of(curve)
+  velocity = Velocity.of(curve)
   for axis in 0..3 {
-    invariant extent.is_reached_by(curve)
+    invariant extent.is_reached_by(curve) and extent.holds_turns(curve, axis)
 
-    for t in roots(quadratic.component(axis), linear.component(axis), constant.component(axis)) {
-      invariant extent.is_reached_by(curve)
+    stops = stops_along(velocity, axis)
+    for done, t in stops {
+      invariant extent.is_reached_by(curve) and extent.holds_turns(curve, axis)
+      invariant every stop in stops[..done] {
+        if 0.0 < stop < 1.0 { extent.holds(curve.point_at(stop)) }
+      }
 
       if 0.0 < t < 1.0 { extent.include(curve.point_at(t)) }
     }
   }
 
   extent
+}
+
+pub fn stops_along(velocity: Velocity, axis: Axis) -> [F64; 2] {
+  Velocity { constant, linear, quadratic } = velocity
+  roots(quadratic.component(axis), linear.component(axis), constant.component(axis))
+}
+
+// A curve's turns on an axis are its two ends, and the stops between them.
+pub spec fn is_turn(curve: Curve, axis: Axis, t: F64) -> Bool {
+  stops = stops_along(Velocity.of(curve), axis)
+  t == 0.0 or t == 1.0 or (0.0 < t < 1.0 and (identical(t, stops[0]) or identical(t, stops[1])))
+}
+
+spec fn Extent.holds_turns(self, curve: Curve, axes: Int) -> Bool {
+  @holds(curve.point_at(0.0)) and @holds(curve.point_at(1.0)) and every axis: Axis {
+    every t: F64 {
+      if axis < axes and is_turn(curve, axis, t) { @holds(curve.point_at(t)) }
+    }
+  }
+}
+
+// It's worded so as to be true of NaN, which is ruled out later.
+pub spec fn Extent.holds(self, point: Vector) -> Bool {
+  every axis: Axis {
+    not (point.component(axis) < @min.component(axis)
+      or point.component(axis) > @max.component(axis))
+  }
 }
 
 spec fn Extent.is_reached_by(self, curve: Curve) -> Bool {

@@ -68,6 +68,25 @@ pub spec fn traces(part: Curve, whole: Curve, low: F64, high: F64) -> Bool {
   }
 }
 
+// No point of the curves is outside the box.
+pub spec fn contains(low: Vector, high: Vector, curves: [Curve]) -> Bool {
+  every axis: Axis {
+    every size: F64 {
+      if 1e-20 <= size <= 1e20 and every curve in curves { fits(curve, axis, size) } {
+        every curve in curves {
+          every t: Fraction {
+            is_inside(coordinate(curve, axis, t), low.component(axis), high.component(axis), size)
+          }
+        }
+      }
+    }
+  }
+}
+
+pub spec fn is_inside(value: F64, low: F64, high: F64, size: F64) -> Bool {
+  low <= value + 5e-12 * size and value - 5e-12 * size <= high
+}
+
 // On every axis, the curves come to each side of the box.
 pub spec fn touches(low: Vector, high: Vector, curves: [Curve]) -> Bool {
   every axis: Axis {
