@@ -15,6 +15,7 @@ import ./src/dashes
 import ./src/flattening
 import ./src/nearest
 import ./src/precision
+import ./src/proofs/points
 import ./src/proofs/tracing
 import ./src/textbook
 import ./src/velocity
@@ -66,11 +67,19 @@ fn build_3d<Point: Owned>(at: Vector, build: fn(F64, F64, F64) -> Point) -> Poin
 
 // Every point that comes from the user passes through here.
 fn Space.locate(self, point: Point) -> Vector fails BadCoordinate {
+  claim succeeds == @accepts(point)
+  claim if succeeds { identical(result, @read(point)) }
+
   at = @read(point)
   precision.check_coordinate(at.x)
   precision.check_coordinate(at.y)
   precision.check_coordinate(at.z)
   at
+}
+
+spec fn Space.accepts(self, point: Point) -> Bool {
+  at = @read(point)
+  -1e100 <= at.x <= 1e100 and -1e100 <= at.y <= 1e100 and -1e100 <= at.z <= 1e100
 }
 
 // One step of a path, which starts where the step before it ended. Its last point is where it ends,
@@ -87,21 +96,48 @@ pub type Path<Point: Owned> { space: Space<Point>, chain: Chain }
 // Makes an open path. If there are no segments it's a dot: one line from the start to itself.
 pub fn Space.path(self, start: Point, segments: [Segment<Point>]) -> Path<Point>
     fails BadCoordinate {
+  claim succeeds == @accepts_all(start, segments)
+  claim if succeeds {
+    identical(result.space, self)
+      and not result.is_closed()
+      and @draws(start, segments, result.chain.curves)
+  }
+
   Path { space: self, chain: chain.open(@curves(start, segments)) }
 }
 
 // Makes a closed path. If the segments don't end exactly at the start, a line back to it is added.
 pub fn Space.closed_path(self, start: Point, segments: [Segment<Point>]) -> Path<Point>
     fails BadCoordinate {
+  claim succeeds == @accepts_all(start, segments)
+  claim if succeeds {
+    drawn = @curves(start, segments)
+    (first, last) = (drawn[0].start(), drawn[drawn.size - 1].end())
+    identical(result.space, self)
+      and result.is_closed()
+      and @draws(start, segments, drawn)
+      and identical(
+        result.chain.curves,
+        if last == first { drawn } else { drawn + [:line(last, first)] },
+      )
+  }
+
   Path { space: self, chain: chain.closed(@curves(start, segments)) }
 }
 
 fn Space.curves(self, start: Point, segments: [Segment<Point>]) -> List<Curve> fails BadCoordinate {
+  claim succeeds == @accepts_all(start, segments)
   claim if succeeds { result.size > 0 and chain.is_unbroken(result) }
+  claim if succeeds { @draws(start, segments, result) }
 
   var curves = List<Curve>(), pen = @locate(start)
-  for segment in segments {
+  for done, segment in segments {
     invariant if curves.size > 0 { identical(pen, curves[curves.size - 1].end()) }
+    invariant curves.size == done
+      and identical(if done == 0 { pen } else { curves[0].start() }, @read(start))
+    invariant every i in 0..done {
+      @accepts_segment(segments[i]) and @is_drawn_as(segments[i], curves[i])
+    }
 
     next: Curve = match segment {
       :line_to(end) => :line(pen, @locate(end))
@@ -115,6 +151,37 @@ fn Space.curves(self, start: Point, segments: [Segment<Point>]) -> List<Curve> f
 
   if curves.is_empty() { curves.push(:line(pen, pen)) }
   curves
+}
+
+spec fn Space.accepts_all(self, start: Point, segments: [Segment<Point>]) -> Bool {
+  @accepts(start) and every segment in segments { @accepts_segment(segment) }
+}
+
+spec fn Space.accepts_segment(self, segment: Segment<Point>) -> Bool {
+  match segment {
+    :line_to(a) => @accepts(a)
+    :quadratic_to(a, b) => @accepts(a) and @accepts(b)
+    :cubic_to(a, b, c) => @accepts(a) and @accepts(b) and @accepts(c)
+  }
+}
+
+// The curves have the coordinates of the user's points, in order.
+spec fn Space.draws(self, start: Point, segments: [Segment<Point>], curves: [Curve]) -> Bool {
+  if segments.size == 0 {
+    return identical(curves, [Curve.line(@read(start), @read(start))])
+  }
+
+  curves.size == segments.size
+    and identical(curves[0].start(), @read(start))
+    and every i, segment in segments { @is_drawn_as(segment, curves[i]) }
+}
+
+spec fn Space.is_drawn_as(self, segment: Segment<Point>, drawn: Curve) -> Bool {
+  match segment {
+    :line_to(a) => identical(drawn, :line(drawn.start(), @read(a)))
+    :quadratic_to(a, b) => identical(drawn, :quadratic(drawn.start(), @read(a), @read(b)))
+    :cubic_to(a, b, c) => identical(drawn, :cubic(drawn.start(), @read(a), @read(b), @read(c)))
+  }
 }
 
 pub fn Path.start(self) -> Point { @space.build(@chain.start()) }
@@ -137,7 +204,20 @@ fn Space.segment(self, of: Curve) -> Segment<Point> {
   }
 }
 
+spec fn Path.has(self, position: Position) -> Bool {
+  0 <= position.segment < @segment_count() and 0.0 <= position.t <= 1.0
+}
+
 pub fn Path.point_at(self, position: Position) -> Point fails BadPosition {
+  claim succeeds == @has(position)
+  claim if succeeds {
+    point = @chain.point_at(position)
+    identical(result, @space.build(point))
+      and textbook.is_point_of(point, @chain.curves[position.segment], position.t)
+  } by {
+    points.computed_point_is_true(@chain.curves[position.segment], position.t)
+  }
+
   @chain.check(position)
   @space.build(@chain.point_at(position))
 }
@@ -158,7 +238,7 @@ pub fn Path.direction_at(self, position: Position) -> Direction? fails BadPositi
 
 // Cuts the path into the open paths before and after a position. They meet exactly at its point.
 pub fn Path.split(self, position: Position) -> (Path<Point>, Path<Point>) fails BadPosition {
-  claim succeeds == (0 <= position.segment < @segment_count() and 0.0 <= position.t <= 1.0)
+  claim succeeds == @has(position)
   claim if succeeds {
     @chain.splits_into(position, result.0.chain, result.1.chain)
       and @chain.meets_at(position, result.0.chain, result.1.chain)
@@ -242,6 +322,15 @@ pub data Nearest<Point: Owned> { position: Position, point: Point, distance: F64
 // target, or less than 1e-100.
 pub fn Path.nearest(self, target: Point, accuracy: F64) -> Nearest<Point>
     fails BadCoordinate | TooFine {
+  claim if succeeds {
+    @has(result.position)
+      and identical(result.point, @space.build(@chain.point_at(result.position)))
+      and identical(
+        result.distance,
+        (@chain.point_at(result.position) - @space.read(target)).length(),
+      )
+  }
+
   found = nearest.find(@chain, @space.locate(target), accuracy)
   Nearest { position: found.position, point: @space.build(found.point), distance: found.distance }
 }

@@ -9,11 +9,18 @@ import ./velocity { Velocity }
 
 pub data Found { position: Position, point: Vector, distance: F64 }
 
+// Its point and its distance are the ones at its position.
+pub spec fn Found.is_on(self, chain: Chain, target: Vector) -> Bool {
+  chain.has(@position)
+    and identical(@point, chain.point_at(@position))
+    and identical(@distance, (@point - target).length())
+}
+
 // One curve's stretch from t = low to t = high, as a curve of its own.
 data Piece { segment: Int, low: Fraction, high: Fraction, curve: Curve }
 
 type Search { chain: read Chain, target: Vector, accuracy: F64, best: Found }
-  claim @chain.has(@best.position)
+  claim @best.is_on(@chain, @target)
 
 // Each halving cuts a piece's wobble to a quarter, so about 23 of them reach the finest accuracy.
 const max_halvings = 40
@@ -22,6 +29,8 @@ const max_halvings = 40
 const polishing_steps = 6
 
 pub fn find(chain: Chain, target: Vector, accuracy: F64) -> Found fails TooFine {
+  claim if succeeds { result.is_on(chain, target) }
+
   precision.check_tolerance(
     accuracy,
     max(bounds.largest_coordinate(chain), target.max_abs_component()),
@@ -58,7 +67,7 @@ fn Search.explore(edit self, piece: Piece, halvings_left: Size) {
   require 0 <= piece.segment < @chain.curves.size
   decreases halvings_left
 
-  claim identical(@chain, old @chain)
+  claim identical(@chain, old @chain) and identical(@target, old @target)
 
   Piece { segment, low, high, curve } = piece
   along = fraction_along(@target, curve.start(), curve.end())

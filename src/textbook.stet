@@ -54,6 +54,16 @@ pub spec fn fits_all_axes(curve: Curve, size: F64) -> Bool {
   fits(curve, 0, size) and fits(curve, 1, size) and fits(curve, 2, size)
 }
 
+pub spec fn is_point_of(point: Vector, curve: Curve, t: F64) -> Bool {
+  every axis: Axis {
+    every size: F64 {
+      if 1e-20 <= size <= 1e20 and fits(curve, axis, size) {
+        point.component(axis).is_near(coordinate(curve, axis, t), 3e-14 * size)
+      }
+    }
+  }
+}
+
 // Every point of the part is the whole's point at the matching parameter, from low to high.
 pub spec fn traces(part: Curve, whole: Curve, low: F64, high: F64) -> Bool {
   every axis: Axis {

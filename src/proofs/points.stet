@@ -1,9 +1,23 @@
 // Why a computed point is the true curve's, and why neither passes the control points.
 import vectors { Axis }
 import ../curve { Curve, Fraction }
-import ../textbook { coordinate, cubic, fits, linear, quadratic }
+import ../textbook { coordinate, cubic, fits, is_point_of, linear, quadratic }
 import ./tracing { step }
 import ./weights { inner }
+
+pub proof fn computed_point_is_true(curve: Curve, t: Fraction) {
+  claim is_point_of(curve.point_at(t), curve, t)
+
+  prove every axis: Axis {
+    every size: F64 {
+      if 1e-20 <= size <= 1e20 and fits(curve, axis, size) {
+        agree(curve.point_at(t).component(axis), coordinate(curve, axis, t), size)
+      }
+    }
+  } by {
+    point_is_on_the_curve(curve, axis, t, size)
+  }
+}
 
 pub proof fn point_is_on_the_curve(curve: Curve, axis: Axis, t: Fraction, size: F64) {
   require 1e-20 <= size <= 1e20, fits(curve, axis, size)
