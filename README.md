@@ -76,7 +76,9 @@ These are about the package's own F64 coordinates. Converting to and from your p
   was, and its halves meet exactly, at the point of the position that you gave, even at a joint.
   When the cut is inside a segment, each half traces the original on each axis to within 1e-13 of
   the segment's largest coordinate on that axis, if that's from 1e-40 to 1e20. A smaller one counts
-  as 1e-40. Larger ones, and the shapes of sections, are only tested.
+  as 1e-40. Larger ones are only tested.
+- A `section` has a part for each segment between its two positions, in order, which traces that
+  stretch in the same way, to within 1e-12.
 - Every point of the true curve is within the tolerance of the outline that `flatten` gives, and
   every point of the outline is within it of the curve. That includes all rounding, unless the
   tolerance is under 1e-10 of the largest coordinate, when it may be over by 5e-12 of that. It's for

@@ -248,8 +248,8 @@ pub fn Path.split(self, position: Position) -> (Path<Point>, Path<Point>) fails 
 
   claim if succeeds and 0.0 < position.t < 1.0 {
     whole = @chain.curves[position.segment]
-    textbook.traces(result.0.chain.curves[position.segment], whole, 0.0, position.t)
-      and textbook.traces(result.1.chain.curves[0], whole, position.t, 1.0)
+    textbook.traces(result.0.chain.curves[position.segment], whole, 0.0, position.t, 1e-13)
+      and textbook.traces(result.1.chain.curves[0], whole, position.t, 1.0, 1e-13)
   } by {
     tracing.halves_trace_the_curve(@chain.curves[position.segment], position.t)
   }
@@ -270,6 +270,13 @@ BackwardSection is Shown {
 // before the start, and then the section passes through the path's own start.
 pub fn Path.section(self, start: Position, end: Position) -> Path<Point>
     fails BadPosition | BackwardSection {
+  spec is_backward = end.is_before(start)
+
+  claim succeeds == (@has(start) and @has(end) and (@is_closed() or not is_backward))
+  claim if succeeds {
+    @chain.is_section(result.chain, start, end, is_backward) and identical(result.space, @space)
+  }
+
   @chain.check(start)
   @chain.check(end)
   passes_start = end.is_before(start)

@@ -1,5 +1,7 @@
 // Curves that are joined end to end. This is a path without the user's point type.
 import ./curve { Curve, Vector }
+import ./proofs/sections
+import ./textbook
 
 pub type Chain { pub readonly curves: List<Curve>, pub readonly is_closed: Bool }
   where curves.size > 0
@@ -125,19 +127,73 @@ fn Chain.split_before(self, segment: Int) -> (Chain, Chain) {
 pub fn Chain.section(self, start: Position, end: Position, passes_start: Bool) -> Chain {
   require @has(start), @has(end), @is_closed or not passes_start
 
+  claim @is_section(result, start, end, passes_start)
+
   var curves = @curves_between(start, if passes_start { @last_position() } else { end })
+  spec before_start = curves
   if passes_start {
     curves.append(@curves_between(Position { segment: 0, t: 0.0 }, end))
   }
 
+  prove identical(curves[..before_start.size], before_start)
   if curves.is_empty() { curves.push(:line(@point_at(start), @point_at(start))) }
   open(curves)
+}
+
+pub spec fn Chain.is_section(
+  self,
+  part: Chain,
+  start: Position,
+  end: Position,
+  passes_start: Bool,
+) -> Bool {
+  if not @has(start) or not @has(end) or part.is_closed { return false }
+
+  (stop, origin) =
+    (if passes_start { @last_position() } else { end }, Position { segment: 0, t: 0.0 })
+  before = count_between(start, stop)
+  after = if passes_start { count_between(origin, end) } else { 0 }
+  if before + after == 0 {
+    return identical(part.curves, [Curve.line(@point_at(start), @point_at(start))])
+  }
+
+  part.curves.size == before + after
+    and @runs_between(part.curves[..before], start, stop)
+    and (not passes_start or @runs_between(part.curves[before..], origin, end))
+}
+
+// A position at the end of a curve has none of that curve after it.
+spec fn first_after(start: Position) -> Int {
+  if start.t == 1.0 { start.segment + 1 } else { start.segment }
+}
+
+spec fn count_between(start: Position, end: Position) -> Int {
+  if start.segment == end.segment {
+    return if start.t < end.t { 1 } else { 0 }
+  }
+
+  max((if end.t == 0.0 { end.segment } else { end.segment + 1 }) - first_after(start), 0)
+}
+
+// There's a part for each curve between the two positions, in order, which traces that stretch.
+spec fn Chain.runs_between(self, parts: [Curve], start: Position, end: Position) -> Bool {
+  parts.size == count_between(start, end)
+    and every i, part in parts { @is_stretch(part, first_after(start) + i, start, end) }
+}
+
+spec fn Chain.is_stretch(self, part: Curve, segment: Int, start: Position, end: Position) -> Bool {
+  low = if segment == start.segment { start.t } else { 0.0 }
+  high = if segment == end.segment { end.t } else { 1.0 }
+  0 <= segment < @curves.size
+    and identical(part.start(), @curves[segment].point_at(low))
+    and identical(part.end(), @curves[segment].point_at(high))
+    and textbook.traces(part, @curves[segment], low, high, 1e-12)
 }
 
 fn Chain.curves_between(self, start: Position, end: Position) -> List<Curve> {
   require @has(start), @has(end)
 
-  claim is_unbroken(result)
+  claim is_unbroken(result) and @runs_between(result, start, end)
   claim if result.size > 0 and end.t == 1.0 {
     meet(result[result.size - 1].end(), @curves[end.segment].end())
   }
@@ -148,6 +204,14 @@ fn Chain.curves_between(self, start: Position, end: Position) -> List<Curve> {
 
   var curves = List<Curve>()
   for segment in start.segment..end.segment + 1 {
+    invariant curves.size
+      == if segment > end.segment {
+        count_between(start, end)
+      } else {
+        max(segment - first_after(start), 0)
+      }
+
+    invariant every i, part in curves { @is_stretch(part, first_after(start) + i, start, end) }
     invariant if curves.size > 0 and (segment <= end.segment or end.t == 1.0) {
       identical(curves[curves.size - 1].end(), @curves[segment - 1].end())
     }
@@ -158,7 +222,10 @@ fn Chain.curves_between(self, start: Position, end: Position) -> List<Curve> {
 
     low = if segment == start.segment { start.t } else { 0.0 }
     high = if segment == end.segment { end.t } else { 1.0 }
-    if low < high { curves.push(@curves[segment].section(low, high)) }
+    if low < high {
+      proof sections.section_traces_the_curve(@curves[segment], low, high)
+      curves.push(@curves[segment].section(low, high))
+    }
   }
 
   curves

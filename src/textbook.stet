@@ -64,14 +64,15 @@ pub spec fn is_point_of(point: Vector, curve: Curve, t: F64) -> Bool {
   }
 }
 
-// Every point of the part is the whole's point at the matching parameter, from low to high.
-pub spec fn traces(part: Curve, whole: Curve, low: F64, high: F64) -> Bool {
+// Every point of the part is the whole's point at the matching parameter, from low to high, to
+// within the error as a fraction of the size.
+pub spec fn traces(part: Curve, whole: Curve, low: F64, high: F64, error: F64) -> Bool {
   every axis: Axis {
     every size: F64 {
       every u: Fraction {
         if 1e-40 <= size <= 1e20 and fits(whole, axis, size) {
           coordinate(part, axis, u)
-            .is_near(coordinate(whole, axis, low + (high - low) * u), 1e-13 * size)
+            .is_near(coordinate(whole, axis, low + (high - low) * u), error * size)
         }
       }
     }

@@ -7,7 +7,7 @@ pub proof fn halves_trace_the_curve(curve: Curve, t: Fraction) {
   require 0.0 < t < 1.0
 
   spec (first, second) = (curve.split(t).0, curve.split(t).1)
-  claim traces(first, curve, 0.0, t) and traces(second, curve, t, 1.0)
+  claim traces(first, curve, 0.0, t, 1e-13) and traces(second, curve, t, 1.0, 1e-13)
 
   prove every axis: Axis {
     every size: F64 {
@@ -23,7 +23,7 @@ pub proof fn halves_trace_the_curve(curve: Curve, t: Fraction) {
   }
 }
 
-proof fn halves_agree(curve: Curve, axis: Axis, t: Fraction, u: Fraction, size: F64) {
+pub proof fn halves_agree(curve: Curve, axis: Axis, t: Fraction, u: Fraction, size: F64) {
   require 1e-40 <= size <= 1e20, fits(curve, axis, size), 0.0 < t < 1.0
 
   spec (first, second) = (curve.split(t).0, curve.split(t).1)
