@@ -49,6 +49,11 @@ test "dashes that are joined don't cost time in every repeat" {
   expect dashes[1].start() == xy(100_001, 0) and dashes[1].end().x.is_near(200_001.0, 1e-9)
 }
 
+test "a path can end anywhere in a run of joined dashes" {
+  length = each(0.5, 1.5, 2.5, 3.5, 4.5)
+  expect dashes_on_line(length, [1, 0, 1, 0, 1, 0, 1, 0, 1, 4]) == [(0.0, length)]
+}
+
 test "a gap is only kept if it's longer than 1e-12 of the path" {
   expect dashes_on_line(1, [0.3, 1e-12]).size == 1
   expect dashes_on_line(1, [0.3, 1.000001e-12]).size == 4
@@ -99,7 +104,7 @@ test "a pattern that can't be laid is refused" {
   expect ruler.dash([5, each(-1.0, F64.nan(), F64.infinity())]) fails :bad_length(_)
   expect ruler.dash([5, 5], each(F64.nan(), F64.infinity())) fails :bad_offset(_)
   expect ruler.dash([]) fails :too_short(_)
-  expect ruler.dash([0, each(0.0, 1e-11)]) fails :too_short(_)
+  expect ruler.dash([0, each(0.0, 1e-11, 1.9e-10)]) fails :too_short(_)
   expect ruler.dash([1e308]) fails :too_long
 }
 
@@ -162,5 +167,24 @@ test "dashes lie where a walk along the path puts them" (
       expected = ruler.point_at((F64(first) + F64(size) * share) * step)
       expect model.distance(point, expected) <= 4.0 * accuracy
     }
+  }
+}
+
+// Most of this pattern's gaps have no length, so its dashes join into long runs.
+data Stroke { length: Steps, gap: u8 }
+type Strokes = List<Stroke> where it.size <= 12
+
+test "runs of joined dashes lie where a walk puts them" (strokes: Strokes, offset: i8, size: u8) {
+  var pattern: List<Steps> = [1, 0, 2, 0]
+  for stroke in strokes {
+    pattern.extend([stroke.length, if stroke.gap % 4 == 1 { 2 } else { 0 }])
+  }
+
+  length = Int(size) + 1
+  dashes = dashes_on_line(F64(length), pattern.map(steps => F64(steps)), F64(offset))
+  runs = inked_runs(pattern, offset, length, is_closed: false)
+  expect dashes.size == runs.size
+  for i, (first, steps) in runs {
+    expect dashes[i].0.is_near(F64(first), 1e-12) and dashes[i].1.is_near(F64(first + steps), 1e-12)
   }
 }

@@ -53,6 +53,12 @@ test "an accuracy that's too fine, or isn't one at all, is refused" {
   expect offered(() => arch().length(accuracy)) == 3e-10
 }
 
+test "far from the origin, the finest accuracy is coarser" {
+  line = plane.path(xy(-1e12, 0), [:line_to(xy(-1e12, 8))])
+  expect offered(() => line.length(0.5)) == 1.0 and offered(() => line.ruler(0.5)) == 1.0
+  expect line.length(1) == 8.0
+}
+
 test "a length agrees with Simpson's rule" (shape: Shape, accuracy: Accuracy) {
   path = shape.path()
   allowed = accuracy.units * shape.frame.unit

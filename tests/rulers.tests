@@ -82,3 +82,14 @@ test "travel never jumps or goes backward" (shape: Shape, accuracy: Accuracy) {
     expect model.distance(ruler.point_at(before), ruler.point_at(after)) <= step + allowed
   }
 }
+
+test "no position is further along than the end of its segment" (shape: Shape, accuracy: Accuracy) {
+  path = shape.path()
+  ruler = path.ruler(accuracy.units * shape.frame.unit)
+  for segment in 0..path.segment_count() {
+    for power in 1..=16 {
+      near_end = at(segment, 1.0 - 10.0.powi(-power))
+      expect ruler.distance_at(near_end) <= ruler.distance_at(at(segment, 1))
+    }
+  }
+}

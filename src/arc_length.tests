@@ -1,0 +1,29 @@
+import vectors { vec3 }
+import ./curve { Curve, Vector }
+
+data Corner { x: i8, y: i8 }
+
+fn Corner.vector(self) -> Vector { vec3(F64(@x), F64(@y), 0.0) }
+
+// A length is usually far better than its error bound, so known answers wouldn't show that the
+// bound had stopped being met.
+test "the spans cover each curve, and their error bounds add up to half the accuracy" (
+  corners: [Corner; 6],
+) {
+  [a, b, c, d, e, f] = corners
+  curves: List<Curve> = [
+    :cubic(a.vector(), b.vector(), c.vector(), d.vector()),
+    :quadratic(d.vector(), e.vector(), f.vector()),
+  ]
+  accuracy = each(1.0, 1e-4, 1e-8)
+  measured = measure(chain.open(curves), accuracy)
+
+  var error = 0.0, segment = 0, t = 0.0
+  for span in measured.spans {
+    expect span.segment == segment and span.low == t and span.low < span.high
+    error += quadrature.error_rate(measured.velocity(span), t, span.high) * (span.high - t)
+    (segment, t) = if span.high == 1.0 { (segment + 1, 0.0) } else { (segment, span.high) }
+  }
+
+  expect segment == 2 and error <= accuracy / 2.0
+}
