@@ -44,20 +44,24 @@ pub fn of_chain(chain: Chain) -> Extent {
 // Rounding moves a computed point by less than this fraction of its curve's largest coordinate.
 const rounding_margin = 1e-14
 
-pub fn of_curve(curve: Curve) -> Extent { rounded_outward(of_extremes(curve), of_controls(curve)) }
+pub inline fn of_curve(curve: Curve) -> Extent {
+  rounded_outward(of_extremes(curve), of_controls(curve))
+}
 
 // A caller may size a bitmap by this box and then draw the curve in it. The curve can't pass its
 // control points, so a side that none of them is beyond stays exact.
-pub fn rounded_outward(extent: Extent, hull: Extent) -> Extent {
+pub inline fn rounded_outward(extent: Extent, hull: Extent) -> Extent {
   margin = hull.min.abs().max(hull.max.abs()).map(x => x * rounding_margin + F64.smallest_normal())
   Extent { min: (extent.min - margin).max(hull.min), max: (extent.max + margin).min(hull.max) }
 }
 
-pub fn of_extremes(curve: Curve) -> Extent {
+pub inline fn of_extremes(curve: Curve) -> Extent {
   claim result.is_reached_by(curve) and result.holds_turns(curve, 3)
 
-  var extent = Extent.of(curve.point_at(0.0))
-  extent.include(curve.point_at(1.0))
+  prove identical(curve.start(), curve.point_at(0.0))
+    and identical(curve.end(), curve.point_at(1.0))
+  var extent = Extent.of(curve.start())
+  extent.include(curve.end())
 
   // Between its ends, a curve can only reach an extreme where it stops moving along that axis.
   velocity = Velocity.of(curve)
