@@ -357,6 +357,10 @@ pub type Ruler<Point: Owned> { space: Space<Point>, measured: Measured }
 // Every distance that the ruler takes or gives is right to within the accuracy, which is refused
 // when it would be for `length`.
 pub fn Path.ruler(self, accuracy: F64) -> Ruler<Point> fails TooFine {
+  claim if succeeds {
+    identical(result.measured.chain, @chain) and identical(result.space, @space)
+  }
+
   Ruler { space: @space, measured: arc_length.measure(@chain, accuracy) }
 }
 
@@ -414,5 +418,11 @@ pub fn Ruler.sample(self, count: Size) -> List<Point> {
 // On a closed path, a dash that runs through the start is one piece, which comes last. If there's
 // no gap at all, the one dash is closed too.
 pub fn Ruler.dash(self, pattern: [F64], offset: F64 = 0.0) -> List<Path<Point>> fails BadPattern {
+  claim if succeeds {
+    every dash in result {
+      @measured.chain.has_part(dash.chain) and identical(dash.space, @space)
+    }
+  }
+
   dashes.cut(@measured, pattern, offset).map(each => Path { space: @space, chain: each })
 }

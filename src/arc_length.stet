@@ -21,6 +21,8 @@ const max_halvings = 52
 const negligible_error = 1e-130
 
 pub fn measure(take chain: Chain, accuracy: F64) -> Measured fails TooFine {
+  claim if succeeds { identical(result.chain, chain) }
+
   polygon_length = math.sum_of(chain.curves, curve => curve.polygon_length())
   precision.check_tolerance(accuracy, max(bounds.largest_coordinate(chain), polygon_length))
 

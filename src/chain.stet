@@ -40,6 +40,12 @@ pub data Position { segment: Int, t: F64 }
 
 // The end of one segment and the start of the next are the same place, so neither comes first.
 pub fn Position.is_before(self, other: Position) -> Bool {
+  claim if 0.0 <= @t <= 1.0 and 0.0 <= other.t <= 1.0 {
+    (index, other_index) = (first_after(self), first_after(other))
+    (t, other_t) = (if @t == 1.0 { 0.0 } else { @t }, if other.t == 1.0 { 0.0 } else { other.t })
+    result == (index < other_index or (index == other_index and t < other_t))
+  }
+
   if @segment >= other.segment { return @segment == other.segment and @t < other.t }
   not (@segment + 1 == other.segment and @t == 1.0 and other.t == 0.0)
 }
@@ -160,6 +166,16 @@ pub spec fn Chain.is_section(
   part.curves.size == before + after
     and @runs_between(part.curves[..before], start, stop)
     and (not passes_start or @runs_between(part.curves[before..], origin, end))
+}
+
+// The part is the whole chain, or a section of it.
+pub spec fn Chain.has_part(self, part: Chain) -> Bool {
+  identical(part, self) or any start: Position {
+    any end: Position {
+      @is_section(part, start, end, passes_start: false)
+        or (@is_closed and @is_section(part, start, end, passes_start: true))
+    }
+  }
 }
 
 // A position at the end of a curve has none of that curve after it.

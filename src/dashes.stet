@@ -130,6 +130,10 @@ fn add_or_join(edit laid: List<Dash>, dash: Dash, is_joined: Bool) {
 }
 
 pub fn cut(measured: Measured, pattern: [F64], offset: F64) -> List<Chain> fails BadPattern {
+  claim if succeeds {
+    every dash in result { measured.chain.has_part(dash) }
+  }
+
   laid = lay_out(pattern, offset, measured.length)
 
   // A closed path has no ends, so a dash that runs through its start stays in one piece.
@@ -150,6 +154,8 @@ pub fn cut(measured: Measured, pattern: [F64], offset: F64) -> List<Chain> fails
 
 fn section(measured: Measured, dash: Dash, passes_start: Bool) -> Chain {
   require measured.chain.is_closed or not passes_start
+
+  claim measured.chain.has_part(result)
 
   (start, end) = (measured.position_at(dash.start), measured.position_at(dash.end))
   measured.chain.section(start, end, passes_start)
