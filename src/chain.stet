@@ -136,12 +136,10 @@ pub fn Chain.section(self, start: Position, end: Position, passes_start: Bool) -
   claim @is_section(result, start, end, passes_start)
 
   var curves = @curves_between(start, if passes_start { @last_position() } else { end })
-  spec before_start = curves
   if passes_start {
     curves.append(@curves_between(Position { segment: 0, t: 0.0 }, end))
   }
 
-  prove identical(curves[..before_start.size], before_start)
   if curves.is_empty() { curves.push(:line(@point_at(start), @point_at(start))) }
   open(curves)
 }
@@ -228,13 +226,6 @@ fn Chain.curves_between(self, start: Position, end: Position) -> List<Curve> {
       }
 
     invariant every i, part in curves { @is_stretch(part, first_after(start) + i, start, end) }
-    invariant if curves.size > 0 and (segment <= end.segment or end.t == 1.0) {
-      identical(curves[curves.size - 1].end(), @curves[segment - 1].end())
-    }
-
-    invariant if start.t == 0.0 and curves.size == 0 {
-      segment == start.segment or segment > end.segment
-    }
 
     low = if segment == start.segment { start.t } else { 0.0 }
     high = if segment == end.segment { end.t } else { 1.0 }

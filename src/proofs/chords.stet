@@ -52,6 +52,7 @@ pub proof fn feet_exist(piece: Curve, tolerance: F64, size: F64) {
   }
 
   if piece is :line(a, b) {
+    // A line's inner control points are its start, on every axis.
     start_is_its_own_foot(a.x, b.x)
     start_is_its_own_foot(a.y, b.y)
     start_is_its_own_foot(a.z, b.z)
@@ -61,7 +62,6 @@ pub proof fn feet_exist(piece: Curve, tolerance: F64, size: F64) {
       lift(piece, a, 0.0, 2),
       tolerance,
     )
-    these_feet_will_do(piece, 0.0, 0.0, tolerance)
   } else {
     (start, end) = (piece.start(), piece.end())
     prove every p: Fraction {

@@ -37,18 +37,6 @@ proof fn side_is_a_number(side: F64, curves: [Curve], axis: Axis, size: F64) {
   require any curve in curves { comes_to(curve, axis, side, size) }
 
   claim side == side
-
-  prove every curve in curves {
-    every t: Fraction {
-      if side.is_near(coordinate(curve, axis, t), 1e-13 * size) { side == side }
-    }
-  } by {
-    near_is_a_number(side, coordinate(curve, axis, t), 1e-13 * size)
-  }
-}
-
-proof fn near_is_a_number(x: F64, y: F64, error: F64) {
-  claim if x.is_near(y, error) { x == x }
 }
 
 spec fn is_all_inside(curve: Curve, extent: Extent, axis: Axis, size: F64) -> Bool {
@@ -66,17 +54,7 @@ proof fn curve_is_all_inside(curve: Curve, extent: Extent, axis: Axis, size: F64
 
   prove every t: Fraction { is_inside(coordinate(curve, axis, t), low, high, size) } by {
     curve_is_inside(curve, axis, t, size)
-    wider_box_contains(extent, of_curve(curve), axis, coordinate(curve, axis, t), size)
   }
-}
-
-proof fn wider_box_contains(outer: Extent, inner: Extent, axis: Axis, value: F64, size: F64) {
-  spec (low, high) = (outer.min.component(axis), outer.max.component(axis))
-
-  require outer.holds(inner.min), outer.holds(inner.max), low == low, high == high
-  require is_inside(value, inner.min.component(axis), inner.max.component(axis), size)
-
-  claim is_inside(value, low, high, size)
 }
 
 proof fn curve_is_inside(curve: Curve, axis: Axis, t: Fraction, size: F64) {
@@ -117,7 +95,6 @@ proof fn extremes_are_passed_by_a_hair(curve: Curve, axis: Axis, t: Fraction, si
     }
   } by {
     prove of_extremes(curve).holds(curve.point_at(turn))
-    turn_contains(curve, axis, t, turn, size)
   }
 }
 

@@ -119,20 +119,10 @@ proof fn curves_are_outlined(job: Job, curves: [Curve], to: Int) {
       job.is_kept(curves, to) and identical(job.corners[to], last.end())
     }
   } by {
-    prove identical(run[..count], job.corners[1..count + 1])
-    prove identical(run[count..], job.corners[count + 1..to + 1])
     curves_are_outlined(job, rest, count)
     limits_hold(job.size, max_halvings)
     curve_is_outlined(job, Part { piece: last, from: count, to, left: max_halvings })
-    one_more_is_kept(job, curves, count, to)
   }
-}
-
-proof fn one_more_is_kept(job: Job, curves: [Curve], from: Int, to: Int) {
-  require curves.size > 0, job.is_kept(curves[..curves.size - 1], from)
-  require job.covers(curves[curves.size - 1]), job.follows(curves[curves.size - 1], from, to)
-
-  claim job.is_kept(curves, to)
 }
 
 proof fn curve_is_outlined(job: Job, whole: Part) {
@@ -151,10 +141,6 @@ proof fn curve_is_outlined(job: Job, whole: Part) {
     any u: Fraction {
       stands_for(curve, t, curve, u, drift(job.size, max_halvings))
     }
-  } by {
-    curve_tracks_itself(curve, t, job.size)
-    prove t.is_near(t, 1e-15)
-    prove stands_for(curve, t, curve, t, drift(job.size, max_halvings))
   }
 
   edges_follow(job, curve, whole)
@@ -195,7 +181,6 @@ proof fn point_is_covered(job: Job, whole: Curve, t: Fraction, part: Part, u: Fr
   if part.to == part.from + 1 {
     chords.feet_exist(part.piece, job.tolerance, 1.01 * job.size)
     prove u.is_near(u, 1e-15)
-    prove stands_for(part.piece, u, whole, t, drift(job.size, part.left))
     prove every p: Fraction {
       every q: Fraction {
         if has_feet(part.piece, p, q, job.tolerance) {
@@ -293,10 +278,6 @@ proof fn edge_point_is_near(
   prove every u: Fraction {
     if share.is_near(progress(part.piece, p, q, u), 1e-13) { job.reaches(whole, part.to, share) }
   } by {
-    prove any t: Fraction {
-      stands_for(part.piece, u, whole, t, drift(job.size, part.left))
-    }
-
     prove every t: Fraction {
       if stands_for(part.piece, u, whole, t, drift(job.size, part.left)) {
         job.reaches(whole, part.to, share)
@@ -325,7 +306,6 @@ proof fn flat_part_is_near(
   claim are_within(whole, t, job.edge(part.to), share, job.distance())
 
   limits_hold(job.size, part.left)
-  prove identical(job.corners[part.to], part.piece.end())
   chords.point_is_near_chord(
     whole,
     t,
@@ -347,8 +327,8 @@ proof fn halves_exist(job: Job, part: Part) {
 
   (first, second) = part.piece.split(0.5)
   (size, larger) = (extent(job.size, part.left), extent(job.size, part.left - 1))
-  limits_hold(job.size, part.left)
-  extent_grows(job.size, part.left)
+
+  // The halves are hardly any larger, on each axis.
   halving.halves_fit(part.piece, 0, size, larger)
   halving.halves_fit(part.piece, 1, size, larger)
   halving.halves_fit(part.piece, 2, size, larger)
@@ -358,9 +338,6 @@ proof fn halves_exist(job: Job, part: Part) {
         and outlines(run[count..], second, job.tolerance, part.left - 1) {
       job.halves_at(part, part.from + count)
     }
-  } by {
-    prove identical(run[..count], job.corners[part.from + 1..part.from + count + 1])
-    prove identical(run[count..], job.corners[part.from + count + 1..part.to + 1])
   }
 }
 
@@ -378,7 +355,6 @@ proof fn a_half_tracks(piece: Curve, u: Fraction, whole: Curve, t: Fraction, siz
     0.0 <= 2.0 * u - 1.0 <= 1.0 and tracks(second, 2.0 * u - 1.0, whole, t, further)
   }
 
-  parameters_match(u, u)
   prove every v: Fraction {
     if v.is_near(2.0 * u, 1e-15) { stands_for(first, v, whole, t, further) }
   } by {
@@ -386,6 +362,7 @@ proof fn a_half_tracks(piece: Curve, u: Fraction, whole: Curve, t: Fraction, siz
     halves_stand_for(piece, v, whole, t, size, left)
   }
 
+  // The second half goes the same way.
   prove every v: Fraction {
     if v.is_near(2.0 * u - 1.0, 1e-15) { stands_for(second, v, whole, t, further) }
   } by {
@@ -407,10 +384,6 @@ proof fn halves_shadow(piece: Curve, whole: Curve, size: F64, left: Int) {
       and any t: Fraction { stands_for(second, u, whole, t, further) }
   } by {
     parameters_match(u, u)
-    prove any t: Fraction { stands_for(piece, 0.5 * u, whole, t, drift(size, left)) }
-    prove any t: Fraction {
-      stands_for(piece, 0.5 + 0.5 * u, whole, t, drift(size, left))
-    }
 
     prove every t: Fraction {
       (if stands_for(piece, 0.5 * u, whole, t, drift(size, left)) {
@@ -469,6 +442,8 @@ proof fn halves_stand_for(
       size,
       left,
     )
+
+    // The second half drifts as the first does.
     drift_adds_up(
       coordinate(second, axis, u),
       coordinate(piece, axis, 0.5 + 0.5 * u),
@@ -506,10 +481,4 @@ proof fn limits_hold(size: F64, left: Int) {
 
   claim size <= extent(size, left) <= 1.01 * size <= 2e20
   claim 2.7e-13 * (1.01 * size) <= drift(size, left) <= 7.1e-13 * (1.01 * size)
-}
-
-proof fn extent_grows(size: F64, left: Int) {
-  require 1e-20 <= size <= 1e20, 0 < left <= max_halvings
-
-  claim 1.00001 * extent(size, left) <= extent(size, left - 1)
 }

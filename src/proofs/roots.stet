@@ -153,26 +153,7 @@ proof fn a_is_small(a: F64, b: F64, c: F64, spread: F64) {
 
   claim a.abs() <= 0.3 * c.abs()
 
-  square_is_small(b, c.abs())
-  square_is_small(spread, c.abs())
-  product_is_small(b * b, 4.0 * a * c, spread * spread, c.abs() * c.abs())
   large_factor_shows(a, c)
-}
-
-proof fn square_is_small(x: F64, size: F64) {
-  require 2e-15 <= size <= 1.001, x.abs() <= 0.67 * size
-
-  claim 0.0 <= x * x <= 0.45 * (size * size) and x * x <= 1.0 and 1e-30 <= size * size <= 2.0
-}
-
-proof fn product_is_small(b: F64, product: F64, spread: F64, size: F64) {
-  require 1e-30 <= size <= 2.0,
-    0.0 <= b <= 0.45 * size,
-    0.0 <= spread <= 0.45 * size,
-    product.abs() <= 5.0
-  require spread.is_near(b - product, 1e-15 * spread + 1e-50)
-
-  claim product.abs() <= size
 }
 
 proof fn large_factor_shows(a: F64, c: F64) {
@@ -180,8 +161,6 @@ proof fn large_factor_shows(a: F64, c: F64) {
 
   claim (4.0 * a * c).abs() <= 5.0
   claim a.abs() <= 0.3 * c.abs() or (4.0 * a * c).abs() > c.abs() * c.abs()
-
-  cases a > 0.0, c > 0.0
 }
 
 proof fn c_dominates(a: F64, b: F64, c: F64, t: Fraction) {

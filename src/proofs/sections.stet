@@ -40,7 +40,6 @@ proof fn section_agrees(
   if high == 1.0 { prove identical(high, 1.0) }
   t = step(low, high, u)
   if low == 0.0 and high == 1.0 {
-    prove identical(part, curve)
     starts_at_zero(low, high, u)
     is_its_own_point(curve, axis, u, size)
     equal_parameters_agree(coordinate(part, axis, u), curve, axis, u, t, size)

@@ -130,8 +130,6 @@ proof fn controls_are_inside(curve: Curve, axis: Axis, size: F64) {
 
   spec (low, high) = (lowest_control(curve, axis), highest_control(curve, axis))
   claim low.abs() <= size and high.abs() <= size and is_between(curve, axis, low, high)
-
-  cases axis
 }
 
 proof fn margin_is_small(largest: F64, floor: F64, size: F64) {

@@ -20,24 +20,7 @@ pub proof fn offset_is_short(x: F64, y: F64, v: F64, w: F64) {
   claim square(v * x + w * y) <= 0.4 * (square(x) + square(y)) + 1e-47
   claim 0.0 <= square(x) <= 1e45 and 0.0 <= square(y) <= 1e45
 
-  square_of_sum(v * x, w * y)
-  square_of_share(x, v)
-  square_of_share(y, w)
   squares_add_up(square(v * x + w * y), square(v * x), square(w * y), square(x), square(y))
-}
-
-proof fn square_of_sum(x: F64, y: F64) {
-  require x.abs() <= 1e22, y.abs() <= 1e22
-
-  claim square(x + y) <= 2.001 * (square(x) + square(y)) + 1e-48
-  claim 0.0 <= square(x + y) <= 1e45
-}
-
-proof fn square_of_share(x: F64, v: F64) {
-  require x.abs() <= 1e22, 0.0 <= v <= 0.445
-
-  claim 0.0 <= square(v * x) <= 0.199 * square(x) + 1e-50
-  claim 0.0 <= square(x) <= 1e45 and (v * x).abs() <= 1e22
 }
 
 proof fn squares_add_up(sum: F64, a: F64, b: F64, x: F64, y: F64) {
@@ -60,15 +43,6 @@ pub proof fn gap_is_small(gap: F64, aside: F64, first: F64, second: F64, size: F
   claim is_gap_small(square(gap), first, second, square(1.1e-12 * size))
 
   square_of_near(gap, aside, 1.1e-12 * size)
-  bounds_compose(square(gap), square(aside), first, second, square(1.1e-12 * size))
-}
-
-proof fn bounds_compose(gap: F64, aside: F64, first: F64, second: F64, noise: F64) {
-  require 0.0 <= gap <= 1e47, 0.0 <= aside <= 1e45, 0.0 <= noise <= 1e20
-  require 0.0 <= first <= 1e45, 0.0 <= second <= 1e45
-  require gap <= 1.2 * aside + 6.31 * noise + 1e-47, aside <= 0.4 * (first + second) + 1e-47
-
-  claim is_gap_small(gap, first, second, noise)
 }
 
 proof fn square_of_near(x: F64, y: F64, error: F64) {

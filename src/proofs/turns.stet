@@ -262,7 +262,6 @@ proof fn scales(a: F64, b: F64, c: F64, size: F64) {
   claim 1e-35 <= largest(v) <= 1e22 and largest(v) <= 25.0 * size
   claim scaled(v, largest(v)).is_scaled()
 
-  prove 1e-35 <= largest(v) <= 1e22
   divides(a, largest(v))
   divides(b, largest(v))
   divides(c, largest(v))
@@ -284,6 +283,7 @@ proof fn area_scales(a: F64, b: F64, c: F64, t: Fraction, scale: F64) {
     and area(p, t).abs() <= 2.0
     and (area(p, t) * scale).abs() <= 2.1 * scale
 
+  // Dividing and multiplying back leaves only a tiny remainder of each coefficient.
   divides(a, scale)
   divides(b, scale)
   divides(c, scale)
