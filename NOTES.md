@@ -8,12 +8,15 @@
   rounding, and comes on top of the tolerance.
 - **Can a path have several contours?** We take a path to be one unbroken line, so that its length,
   its dashes and its halves each have one meaning. A glyph is a list of paths.
+- **Should there be a limit on the number of dashes?** We set none. So a pattern with real gaps that's
+  a billionth of the path's length is accepted, and uses up memory on its billion dashes.
 
 ## Rules that must always hold
 1. A flattened outline never strays from the true curve by more than my tolerance, apart from
    rounding, and it leaves no part of the curve out.
 2. A tolerance or an accuracy that the arithmetic can't honor is refused. I never get a hang, or an
-   answer that's quietly worse than I asked for.
+   answer that's quietly worse than I asked for. Dashing takes time for the dashes that I get, and
+   not for each repeat of my pattern.
 3. The two halves of a split trace the original curve, and meet with no gap.
 4. The bounds contain the curve, and touch it on every side.
 5. A length, a distance along a path, or the distance to a nearest point is right to within the

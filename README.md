@@ -69,31 +69,53 @@ one, with t from 0 to 1. bezier.stet describes each call in full.
   goes with the number of dashes that you get, and not with how often the pattern repeats.
 
 ## What's proved
-These are about the package's own F64 coordinates. Converting to and from your points is only tested.
-- No path has a gap between its segments, whether it was built, split or dashed, and a closed path
-  ends where it starts.
-- `split` refuses exactly the positions that aren't on the path. It keeps every other segment as it
-  was, and its halves meet exactly, at the point of the position that you gave, even at a joint.
-  When the cut is inside a segment, each half traces the original on each axis to within 1e-13 of
-  the segment's largest coordinate on that axis, if that's from 1e-40 to 1e20. A smaller one counts
-  as 1e-40. Larger ones are only tested.
-- A `section` has a part for each segment between its two positions, in order, which traces that
-  stretch in the same way, to within 1e-12.
-- Every point of the true curve is within the tolerance of the outline that `flatten` gives, and
-  every point of the outline is within it of the curve. That includes all rounding, unless the
-  tolerance is under 1e-10 of the largest coordinate, when it may be over by 5e-12 of that. It's for
-  tolerances from 1e-20 to 1e20 and coordinates up to 1e20. At any size, each edge is the chord of a
-  piece whose control points are within the tolerance of it, in order, with no piece left out.
-- `flatten` refuses exactly the tolerances that are too fine for the path's largest coordinate.
-- `bounds` contain the true curve to within 5e-12 of the largest coordinate on that axis, and it
-  touches every side to within 1e-13 of that, for coordinates up to 1e20.
+The true curve is the textbook's formula, worked out in F64. It and the promises about it are in
+src/textbook.stet, and the calls in bezier.stet carry them as claims. They're about the coordinates
+that are read from your points and that are handed to your function to build one. That a `Space`
+passes x, y and z in the right order is only tested.
+
+Rounding goes with size, so errors here are fractions of the largest coordinate of any control point.
+For all but outlines, that's taken on each axis by itself. **These bounds are proved for coordinates
+up to 1e20.** A size under 1e-20 counts as 1e-20, or for splits and sections, one under 1e-40 as 1e-40.
+
+- **Outlines.** Every point of the true curve is within the tolerance of the outline, and every point
+  of the outline is within it of the curve, for tolerances from 1e-20 to 1e20. That includes all
+  rounding, unless the tolerance is under 1e-10 of the size, when it may be over by 5e-12 of the size.
+- **Bounds** contain the true curve to within 5e-12 of the size, and it touches every side to within
+  1e-13.
+- **Splits.** When the cut is inside a segment, each half traces the original to within 1e-13 of that
+  segment's size.
+- **Sections** have a part for each segment between the two positions, in order, which traces that
+  stretch to within 1e-12. Each dash is such a section, or the whole path.
+- **`path.point_at`** is the true curve's point, to within 3e-14.
+
+These hold at any size:
+- A path has the coordinates of the points that you gave, in order. No path has a gap between its
+  segments, whether it was built, split or dashed, and a closed path ends where it starts.
+- A split keeps every other segment as it was, and its halves meet exactly, at the point of the
+  position that you gave, even at a joint.
+- Each edge of an outline is the chord of a piece whose control points are within the tolerance of
+  it. The pieces come from halving the path's segments, in order, with none left out.
+- `path`, `closed_path`, `path.point_at`, `split`, `section` and `flatten` refuse exactly the
+  coordinates, positions and tolerances that they say they do.
+- A nearest point is the path's point at the position that comes with it, and its distance is that
+  point's. That no other point is nearer is only tested.
 - The distances at which dashes are laid are on the path, in order, and don't overlap. That they
   follow the pattern, and that the path is cut at those distances, is only tested.
-- No index or curve parameter goes out of range, apart from a few internal assumptions that are
-  checked on every call. One is that halving reaches any tolerance that was accepted.
+- No index or curve parameter goes out of range, apart from the checks below.
+
+## What's checked at run time
+The proofs are about calls that return. A few internal assumptions are checked on every call, and
+panic if they fail. The main ones are that halving reaches any tolerance or accuracy that was
+accepted, and that a ruler's table covers its path.
 
 ## What's only tested
-Bounds, lengths, distances, samples, directions and nearest points are compared with known answers
-and with a slow textbook model, on generated paths that are full of cusps, loops and segments of no
-length. So are splits, outlines and dashes. test/largest.stet runs a path of a million segments,
-where each call takes under a second.
+- Lengths, distances, samples, directions, nearest points and the placing of dashes are compared with
+  known answers and with a slow textbook model, on generated paths that are full of cusps, loops and
+  segments of no length.
+- So are outlines, bounds, splits and sections, with about 2e-14 allowed for rounding, which is much
+  less than the proofs allow. No computed point may fall outside the bounds at all.
+- Beyond the proofs' range, from about 1e-96 to 1e100, those four give exactly the answers that they
+  give at an ordinary size, scaled.
+- Nothing is proved about time. Patterns that repeat 1e12 times are tested, and test/largest.stet runs
+  a path of a million segments, where each call takes under a second.
