@@ -72,7 +72,8 @@ one, with t from 0 to 1. bezier.stet describes each call in full.
 The true curve is the textbook's formula, worked out in F64. It and the promises about it are in
 src/textbook.stet, and the calls in bezier.stet carry them as claims. They're about the coordinates
 that are read from your points and that are handed to your function to build one. That a `Space`
-passes x, y and z in the right order is only tested.
+passes x, y and z in the right order is only tested, and the generic calls are proved for the point
+types that this project uses.
 
 Rounding goes with size, so errors here are fractions of the largest coordinate of any control point.
 For all but outlines, that's taken on each axis by itself. **These bounds are proved for coordinates
@@ -86,7 +87,8 @@ up to 1e20.** A size under 1e-20 counts as 1e-20, or for splits and sections, on
 - **Splits.** When the cut is inside a segment, each half traces the original to within 1e-13 of that
   segment's size.
 - **Sections** have a part for each segment between the two positions, in order, which traces that
-  stretch to within 1e-12. Each dash is such a section, or the whole path.
+  stretch to within 1e-12 (that last step is in proved.stet). Each dash is such a section, or the
+  whole path. Which dashes there are is only tested.
 - **`path.point_at`** is the true curve's point, to within 3e-14.
 
 These hold at any size:

@@ -1,7 +1,5 @@
 // Curves that are joined end to end. This is a path without the user's point type.
 import ./curve { Curve, Vector }
-import ./proofs/sections
-import ./textbook
 
 pub type Chain { pub readonly curves: List<Curve>, pub readonly is_closed: Bool }
   where curves.size > 0
@@ -189,7 +187,8 @@ spec fn count_between(start: Position, end: Position) -> Int {
   max((if end.t == 0.0 { end.segment } else { end.segment + 1 }) - first_after(start), 0)
 }
 
-// There's a part for each curve between the two positions, in order, which traces that stretch.
+// There's a part for each curve between the two positions, in order, which is cut from that
+// stretch. proofs/sections.stet shows that it traces it.
 spec fn Chain.runs_between(self, parts: [Curve], start: Position, end: Position) -> Bool {
   parts.size == count_between(start, end)
     and every i, part in parts { @is_stretch(part, first_after(start) + i, start, end) }
@@ -199,9 +198,8 @@ spec fn Chain.is_stretch(self, part: Curve, segment: Int, start: Position, end: 
   low = if segment == start.segment { start.t } else { 0.0 }
   high = if segment == end.segment { end.t } else { 1.0 }
   0 <= segment < @curves.size
-    and identical(part.start(), @curves[segment].point_at(low))
-    and identical(part.end(), @curves[segment].point_at(high))
-    and textbook.traces(part, @curves[segment], low, high, 1e-12)
+    and 0.0 <= low < high <= 1.0
+    and identical(part, @curves[segment].section(low, high))
 }
 
 fn Chain.curves_between(self, start: Position, end: Position) -> List<Curve> {
@@ -229,10 +227,7 @@ fn Chain.curves_between(self, start: Position, end: Position) -> List<Curve> {
 
     low = if segment == start.segment { start.t } else { 0.0 }
     high = if segment == end.segment { end.t } else { 1.0 }
-    if low < high {
-      proof sections.section_traces_the_curve(@curves[segment], low, high)
-      curves.push(@curves[segment].section(low, high))
-    }
+    if low < high { curves.push(@curves[segment].section(low, high)) }
   }
 
   curves

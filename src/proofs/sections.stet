@@ -1,4 +1,7 @@
 // Why a section traces the curve that it's cut from.
+//
+// Only proved.stet cites this. Every program that imports the package proves the claims on Chain
+// again, with whatever they rely on, and `cubic_section` takes a long search.
 import vectors { Axis }
 import ../curve { Curve, Fraction }
 import ../textbook { coordinate, cubic, fits, linear, quadratic, traces }
