@@ -88,6 +88,21 @@ test "a pattern that fits exactly leaves no sliver, and loses no dot" {
   expect square().ruler(1e-6).dash([0, 40.0 / F64(count)]).size == count
 }
 
+test "a dash that ends at a corner has no stub round it" {
+  box = plane.closed_path(xy(0, 0), [
+    :line_to(xy(0.3, 0)),
+    :line_to(xy(0.3, 0.3)),
+    :line_to(xy(0, 0.3)),
+  ])
+  dashes = box.ruler(1e-6).dash([0.3 / 7.0])
+  expect dashes.map(dash => dash.segment_count()) == List.filled(14, 1)
+}
+
+test "a pattern that fits exactly leaves no sliver on a map, far from the origin" {
+  road = plane.path(xy(4_000_000.1, 0), [:line_to(xy(4_000_012.7, 0))])
+  expect road.ruler(1e-3).dash([2.1, 2.1]).size == 3
+}
+
 test "a dash bends round a corner, and through a closed path's start" {
   dashes = square().ruler(1e-6).dash([10, 10], 5)
   expect corners(dashes) == [[xy(10, 5), xy(10, 10), xy(5, 10)], [xy(0, 5), xy(0, 0), xy(5, 0)]]
