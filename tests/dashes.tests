@@ -203,3 +203,46 @@ test "runs of joined dashes lie where a walk puts them" (strokes: Strokes, offse
     expect dashes[i].0.is_near(F64(first), 1e-12) and dashes[i].1.is_near(F64(first + steps), 1e-12)
   }
 }
+
+// One side of a staircase, which is a whole number of steps long, however it's drawn.
+type Drawing = line | quadratic | cubic_from_rest
+data Side { extra_steps: Steps, drawing: Drawing }
+type Sides = List<Side> where 1 <= it.size <= 8
+
+fn staircase(sides: [Side], step: F64, origin: F64) -> bezier.Path<Point2> {
+  var segments = List<bezier.Segment<Point2>>(), across = 0, up = 0, pen = xy(origin, origin)
+  for i, side in sides {
+    if i % 2 == 0 { across += 1 + side.extra_steps } else { up += 1 + side.extra_steps }
+    end = xy(origin + F64(across) * step, origin + F64(up) * step)
+    segments.push(match side.drawing {
+      :line => :line_to(end)
+      :quadratic => :quadratic_to((pen + end) * 0.5, end)
+      :cubic_from_rest => :cubic_to(pen, end, end)
+    })
+
+    pen = end
+  }
+
+  plane.path(xy(origin, origin), segments)
+}
+
+test "a dash turns just the corners that a walk takes it past" (
+  sides: Sides,
+  pattern: Pattern,
+  offset: i8,
+) {
+  if pattern.sum() == 0 { return }
+
+  var joints = List<Int>(), length = 0
+  for side in sides {
+    length += 1 + side.extra_steps
+    joints.push(length)
+  }
+
+  step = each(1.0, 0.1, 0.3 / 7.0)
+  ruler = staircase(sides, step, each(0.0, 100.1, -4_000_000.1)).ruler(1e-3)
+  dashes = ruler.dash(pattern.map(steps => F64(steps) * step), F64(offset) * step)
+  runs = inked_runs(pattern, offset, length, is_closed: false)
+  expect dashes.map(dash => dash.segment_count() - 1)
+    == runs.map(((first, size)) => joints.count(joint => first < joint < first + size))
+}
