@@ -28,9 +28,10 @@
   and a section from one to the other is a dot.
 - A split at either end of a path gives a dot and the whole path.
 - A segment of no length has the direction of the next segment that has one, or else of the last.
-- A dash pattern isn't stretched to fit a closed path. A dash's end that's within 1e-12 of the
-  path's length from an end of the path counts as being there, and a gap that short is no gap.
-- A pattern is refused if it adds up to less than 1e-12 of the path's length, or is empty.
+- A dash pattern isn't stretched to fit a closed path.
+- Dashing has a slack for rounding: 1e-12 of the path's length, or 1e-14 of its largest coordinate if
+  that's more. A dash's end that's that close to a joint or to an end of the path counts as being
+  there, and a gap that short is no gap. A pattern that adds up to less, or is empty, is refused.
 - A path of no length has one dash, a dot, unless it starts in a gap.
 - A dash's ends also carry the rounding of the pattern's own numbers, about 1e-16 of its total or of
   the offset, which only shows if those are vastly longer than the path.

@@ -11,7 +11,12 @@ import ./velocity { Velocity }
 data Span { segment: Int, low: Fraction, high: Fraction, start: F64, end: F64 }
 
 // The spans cover the chain, in order.
-pub type Measured { pub readonly chain: Chain, spans: List<Span>, pub readonly length: F64 }
+pub type Measured {
+  pub readonly chain: Chain,
+  spans: List<Span>,
+  pub readonly length: F64,
+  pub readonly largest_coordinate: F64,
+}
 
 // The speed beside a cusp halves with each halving, so about 46 of them reach the finest accuracy.
 const max_halvings = 52
@@ -24,7 +29,8 @@ pub fn measure(take chain: Chain, accuracy: F64) -> Measured fails TooFine {
   claim if succeeds { identical(result.chain, chain) }
 
   polygon_length = math.sum_of(chain.curves, curve => curve.polygon_length())
-  precision.check_tolerance(accuracy, max(bounds.largest_coordinate(chain), polygon_length))
+  largest_coordinate = bounds.largest_coordinate(chain)
+  precision.check_tolerance(accuracy, max(largest_coordinate, polygon_length))
 
   // The curves share half of the allowed error by their sizes, and the rest is left for rounding.
   relative_error = min(accuracy / polygon_length, 1.0) / 2.0
@@ -47,7 +53,7 @@ pub fn measure(take chain: Chain, accuracy: F64) -> Measured fails TooFine {
     }
   }
 
-  Measured { chain, spans, length }
+  Measured { chain, spans, length, largest_coordinate }
 }
 
 // Adds the t at which each span between low and high ends.

@@ -1,6 +1,6 @@
 // Lays a dash pattern along a path, and cuts the dashes out.
 import ./arc_length { Measured }
-import ./chain { Chain }
+import ./chain { Chain, Position }
 import ./precision
 
 // Why a dash pattern was refused. :too_short has the least that its lengths may add up to.
@@ -15,6 +15,12 @@ BadPattern is Shown {
       :too_long => "a dash pattern's lengths add up to more than an F64 can hold"
     }
   }
+}
+
+// Two distances along the path that are this close may differ only by rounding, either in their
+// sums or in the coordinates that they were measured from.
+fn slack_of(measured: Measured) -> F64 {
+  max(precision.finest(measured.length), 1e-14 * measured.largest_coordinate)
 }
 
 // Where a dash starts and ends, as distances.
@@ -62,10 +68,9 @@ fn add_stroke(edit strokes: List<Stroke>, stroke: Stroke) {
 }
 
 // Returns the dashes that fall between 0 and the length, with any that touch joined into one.
-fn lay_out(pattern: [F64], offset: F64, length: F64) -> List<Dash> fails BadPattern {
+fn lay_out(pattern: [F64], offset: F64, length: F64, slack: F64) -> List<Dash> fails BadPattern {
   claim if succeeds { is_in_order(result, length) }
 
-  slack = precision.finest(length)
   cycle = Cycle.of(pattern, slack)
   if not offset.is_finite() { fail :bad_offset(offset) }
   if cycle.period < slack { fail :too_short(slack) }
@@ -134,7 +139,7 @@ pub fn cut(measured: Measured, pattern: [F64], offset: F64) -> List<Chain> fails
     every dash in result { measured.chain.has_part(dash) }
   }
 
-  laid = lay_out(pattern, offset, measured.length)
+  laid = lay_out(pattern, offset, measured.length, slack_of(measured))
 
   // A closed path has no ends, so a dash that runs through its start stays in one piece.
   if measured.chain.is_closed
@@ -157,6 +162,18 @@ fn section(measured: Measured, dash: Dash, passes_start: Bool) -> Chain {
 
   claim measured.chain.has_part(result)
 
-  (start, end) = (measured.position_at(dash.start), measured.position_at(dash.end))
+  (start, end) = (place_to_cut(measured, dash.start), place_to_cut(measured, dash.end))
   measured.chain.section(start, end, passes_start)
+}
+
+// Moves a cut that only misses a joint by rounding onto that joint. Otherwise a dash could have a
+// stub round a corner, which would be drawn with a join, and with its cap facing the wrong way.
+fn place_to_cut(measured: Measured, distance: F64) -> Position {
+  claim measured.chain.has(result)
+
+  position = measured.position_at(distance)
+  (start, end) = (Position { ..position, t: 0.0 }, Position { ..position, t: 1.0 })
+  (before, after) = (distance - measured.distance_at(start), measured.distance_at(end) - distance)
+  if min(before, after) > slack_of(measured) { return position }
+  if before < after { start } else { end }
 }

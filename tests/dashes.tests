@@ -123,6 +123,12 @@ test "a pattern that can't be laid is refused" {
   expect ruler.dash([1e308]) fails :too_long
 }
 
+test "far from the origin, a pattern that's lost in the coordinates' rounding is refused" {
+  ruler = plane.path(xy(1e14, 0), [:line_to(xy(1e14, 16))]).ruler(100)
+  expect ruler.dash([0.4, 0.4]) fails :too_short(_)
+  expect ruler.dash([2, 2]).size == 4
+}
+
 type Steps = Int where 0 <= it <= 4
 type Pattern = List<Steps> where 1 <= it.size <= 5
 
