@@ -28,6 +28,17 @@ test "an offset starts partway into the pattern" {
   expect dashes_on_line(16, [4, 100], 4).is_empty()
 }
 
+test "a vast dash that ends on the path is cut where the pattern says" {
+  vast = each(1e15, 1e17, 1e30, F64.max_value())
+  expect dashes_on_line(16, [vast, 4.0625], -10) == [(0.0, 5.9375), (10.0, 16.0)]
+  expect dashes_on_line(16, [1, vast, 2, 3], -10) == [(5.0, 7.0), (10.0, 11.0)]
+}
+
+test "rounding doesn't build up along a long pattern" {
+  dashes = dashes_on_line(10_000, List.filled(100_000, 0.1))
+  expect dashes.size == 50_000 and dashes[49_999].1.is_near(9_999.9, 1e-11)
+}
+
 test "a dash of no length is a dot, and a gap of no length is no gap" {
   expect dashes_on_line(16, [0, 8]) == [(0.0, 0.0), (8.0, 8.0), (16.0, 16.0)]
   expect dashes_on_line(16, [0.1, 0]) == [(0.0, 16.0)]
