@@ -263,3 +263,43 @@ test "a dash turns just the corners that a walk takes it past" (
   expect dashes.map(dash => dash.segment_count() - 1)
     == runs.map(((first, size)) => joints.count(joint => first < joint < first + size))
 }
+
+// The two are the same dashes, apart from rounding in numbers the size of the path.
+fn are_alike(dashes: [(F64, F64)], others: [(F64, F64)], length: F64) -> Bool {
+  if dashes.size != others.size { return false }
+  for i, (start, end) in dashes {
+    if max((start - others[i].0).abs(), (end - others[i].1).abs()) > 1e-14 * length { return false }
+  }
+
+  true
+}
+
+test "how far a pattern goes on beyond the path makes no difference to it" (
+  before: Pattern,
+  after: Pattern,
+  offset: i8,
+) {
+  // No offset reaches across the middle length, which may be a dash or a gap.
+  (head, tail) = (before.map(steps => F64(steps) * 0.1), after.map(steps => F64(steps) * 0.1))
+  vast = each(1e6, 1e12, 1e17, 1e300)
+  expect are_alike(
+    dashes_on_line(16, head + [vast] + tail, F64(offset) * 0.1),
+    dashes_on_line(16, head + [32.0] + tail, F64(offset) * 0.1),
+    16,
+  )
+}
+
+test "a pattern gives the same dashes however many times it's written out" (
+  pattern: Pattern,
+  offset: i8,
+) {
+  if pattern.sum() == 0 { return }
+
+  once = pattern.map(steps => F64(steps) * 0.1)
+  written_out = List.filled_by(once.size * each(2, 2000), i => once[i % once.size])
+  expect are_alike(
+    dashes_on_line(100, written_out, F64(offset) * 0.1),
+    dashes_on_line(100, once, F64(offset) * 0.1),
+    100,
+  )
+}
