@@ -33,5 +33,5 @@
   that's more. A dash's end that's that close to a joint or to an end of the path counts as being
   there, and a gap that short is no gap. A pattern that adds up to less, or is empty, is refused.
 - A path of no length has one dash, a dot, unless it starts in a gap.
-- A dash's ends also carry the rounding of the pattern's own numbers, about 1e-16 of its total or of
-  the offset, which only shows if those are vastly longer than the path.
+- A dash's ends also carry the offset's own rounding, about 1e-16 of it, which only shows if it's
+  vastly longer than the path.

@@ -1,4 +1,5 @@
 // Lays a dash pattern along a path, and cuts the dashes out.
+import math
 import ./arc_length { Measured }
 import ./chain { Chain, Position }
 import ./precision
@@ -29,30 +30,47 @@ data Dash { start: F64, end: F64 }
 // One dash of a pattern, and whether it's joined to the one before, by a gap too short to count.
 data Stroke { dash: Dash, is_joined: Bool }
 
-// The strokes in one repeat of a pattern, and that repeat's length.
-data Cycle { strokes: List<Stroke>, period: F64 }
+// The strokes in one repeat of a pattern, and that repeat's length. The lead-in is the repeat
+// before it, which ends at 0. Taking a vast period from each stroke would round away the ones near
+// there.
+data Cycle { lead_in: List<Stroke>, strokes: List<Stroke>, period: F64 }
 
 // As in SVG, a pattern with an odd number of lengths is used twice, with dashes and gaps swapped.
+fn Cycle.of(pattern: [F64], slack: F64) -> Cycle fails BadPattern {
+  lengths = if pattern.size % 2 == 0 { copy pattern } else { pattern + pattern }
+
+  // With a plain sum, rounding would grow with the number of lengths.
+  var along = math.ExactSum.new()
+  for length in lengths {
+    if not (length >= 0.0 and length.is_finite()) { fail :bad_length(length) }
+    along.add(-length)
+  }
+
+  period = along.value().abs()
+  if not period.is_finite() { fail :too_long }
+
+  lead_in = next_repeat(edit along, lengths, slack)
+  Cycle { lead_in, strokes: next_repeat(edit along, lengths, slack), period }
+}
+
+// Returns the strokes of the repeat that starts this far along, and moves on to its end.
 //
 // Whether a gap counts is decided here, from its own length. Once it's placed, rounding may have
 // opened or closed it.
-fn Cycle.of(pattern: [F64], slack: F64) -> Cycle fails BadPattern {
-  var strokes = List<Stroke>(), period = 0.0, is_dash = true, previous = pattern.last() else 0.0
-  for _ in 0..1 + pattern.size % 2 {
-    for length in pattern {
-      if not (length >= 0.0 and length.is_finite()) { fail :bad_length(length) }
-      if is_dash {
-        dash = Dash { start: period, end: period + length }
-        add_stroke(edit strokes, Stroke { dash, is_joined: previous <= slack })
-      }
-
-      period += length
-      (is_dash, previous) = (not is_dash, length)
+fn next_repeat(edit along: math.ExactSum, lengths: [F64], slack: F64) -> List<Stroke> {
+  var strokes = List<Stroke>(), previous = lengths.last() else 0.0
+  for i, length in lengths {
+    start = along.value()
+    along.add(length)
+    if i % 2 == 0 {
+      dash = Dash { start, end: along.value() }
+      add_stroke(edit strokes, Stroke { dash, is_joined: previous <= slack })
     }
+
+    previous = length
   }
 
-  if not period.is_finite() { fail :too_long }
-  Cycle { strokes, period }
+  strokes
 }
 
 // Merges the inside of a run of joined strokes, so that a repeat costs a few steps for each gap.
@@ -91,8 +109,9 @@ fn lay_out(pattern: [F64], offset: F64, length: F64, slack: F64) -> List<Dash> f
     invariant is_in_order(laid, length)
 
     // Multiplying keeps rounding from building up along the path.
-    base = origin + F64(repeat) * cycle.period
-    for Stroke { dash, is_joined } in cycle.strokes {
+    base = origin + F64(max(repeat, 0)) * cycle.period
+    strokes = if repeat < 0 { cycle.lead_in[..] } else { cycle.strokes[..] }
+    for Stroke { dash, is_joined } in strokes {
       placed = Dash {
         start: snap(base + dash.start, length, slack),
         end: snap(base + dash.end, length, slack),
