@@ -1,6 +1,6 @@
-import bezier { BadPosition, Direction }
+import bezier { BadPosition, Direction, Segment }
 import ./model
-import ./shapes { Place, Shape, arch, at, plane, square, xy, xyz }
+import ./shapes { Place, Point2, Shape, arch, at, plane, square, xy, xyz }
 
 fn is_toward(direction: Direction?, x: F64, y: F64) -> Bool {
   direction is some(d) and d.x.is_near(x, 1e-9) and d.y.is_near(y, 1e-9) and d.z == 0.0
@@ -40,6 +40,14 @@ test "a segment of no length takes a neighbor's direction" {
     plane.path(xy(0, 0), [:line_to(xy(0, 0)), :line_to(xy(0, 1e-300)), :line_to(xy(0, 1e-300))])
   expect is_toward(path.direction_at(at(each(0, 1, 2), 0.5)), 0, 1)
   expect plane.path(xy(1, 1), []).direction_at(at(0, 0)) is none
+}
+
+// Searching through the pause for each of these would take minutes.
+test "a recorded track that pauses for an hour has a direction at every frame" {
+  frames = 216_000
+  pause = List.filled(frames, Segment<Point2>.line_to(xy(0, 0)))
+  track = plane.path(xy(0, 0), pause + [:line_to(xy(3, 4))])
+  for frame in 0..frames { expect is_toward(track.direction_at(at(frame, 0)), 0.6, 0.8) }
 }
 
 test "a direction is the derivative, scaled to 1" (shape: Shape, place: Place) {
