@@ -42,6 +42,29 @@ test "a segment of no length takes a neighbor's direction" {
   expect plane.path(xy(1, 1), []).direction_at(at(0, 0)) is none
 }
 
+test "any run of them takes the next direction, or else the last" (is_moving: List<Bool>) {
+  // The track climbs ever more steeply, so no two segments that move have the same direction.
+  var segments = List<Segment<Point2>>(), pen = xy(0, 0), moves = List<Int>()
+  for i, does_move in is_moving {
+    if does_move {
+      pen += xy(1, F64(i))
+      moves.push(i)
+    }
+
+    segments.push(if does_move { :line_to(pen) } else { :cubic_to(pen, pen, pen) })
+  }
+
+  path = plane.path(xy(0, 0), segments)
+  for segment in 0..segments.size {
+    direction = path.direction_at(at(segment, 0.5))
+    if (moves.first_where(i => i >= segment) else moves.last()) is some(i) {
+      expect direction == path.direction_at(at(i, 0.5)) and direction is not none
+    } else {
+      expect direction is none
+    }
+  }
+}
+
 // Searching through the pause for each of these would take minutes.
 test "a recorded track that pauses for an hour has a direction at every frame" {
   frames = 216_000
