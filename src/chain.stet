@@ -1,8 +1,11 @@
 // Curves that are joined end to end. This is a path without the user's point type.
 import ./curve { Curve, Vector }
 
-pub type Chain { pub readonly curves: List<Curve>, pub readonly is_closed: Bool }
-  where curves.size > 0
+pub type Chain {
+  pub readonly curves: List<Curve>,
+  pub readonly is_closed: Bool,
+  pauses: List<Pause>,
+} where curves.size > 0
   // No chain has a gap, whether it was built, split or dashed.
   claim is_unbroken(@curves)
   claim if @is_closed { meet(@curves[@curves.size - 1].end(), @curves[0].start()) }
@@ -18,7 +21,7 @@ pub fn open(take curves: List<Curve>) -> Chain {
   require curves.size > 0
   proved require is_unbroken(curves)
 
-  Chain { curves, is_closed: false }
+  Chain { pauses: pauses_in(curves), curves, is_closed: false }
 }
 
 // Adds a line back to the start, unless the curves already end there.
@@ -27,10 +30,31 @@ pub fn closed(take curves: List<Curve>) -> Chain {
   proved require is_unbroken(curves)
 
   (start, end) = (curves[0].start(), curves[curves.size - 1].end())
-  Chain {
-    curves: if end == start { curves } else { curves + [:line(end, start)] },
-    is_closed: true,
+  all = if end == start { curves } else { curves + [:line(end, start)] }
+  Chain { pauses: pauses_in(all), curves: all, is_closed: true }
+}
+
+// A whole run of curves that are each a single point, from the first up to but not including the
+// end. A recorded track can stand still for a long time, so these are found once.
+pub data Pause { first: Size, end: Size }
+
+fn pauses_in(curves: [Curve]) -> List<Pause> {
+  var pauses = List<Pause>()
+  for segment, curve in curves {
+    if curve.moves() { continue }
+    if edit pauses.last() is some(last) and last.end == segment {
+      last.end = segment + 1
+    } else {
+      pauses.push(Pause { first: segment, end: segment + 1 })
+    }
   }
+
+  pauses
+}
+
+pub fn Chain.pause_at(self, segment: Int) -> Pause? {
+  pause = try @pauses.get(@pauses.partition_point(each => each.end <= segment))
+  if pause.first <= segment { pause } else { none }
 }
 
 // A place on a path: a segment's index, and that segment's parameter, from 0 to 1.

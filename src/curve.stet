@@ -37,6 +37,14 @@ pub spec fn Curve.is_dot(self) -> Bool {
   }
 }
 
+pub fn Curve.moves(self) -> Bool {
+  match self {
+    :line(a, b) => a != b
+    :quadratic(a, b, c) => a != b or a != c
+    :cubic(a, b, c, d) => a != b or a != c or a != d
+  }
+}
+
 // The length of the polyline through the control points, which the curve's own never exceeds.
 pub fn Curve.polygon_length(self) -> F64 {
   match self {

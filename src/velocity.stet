@@ -56,14 +56,9 @@ fn Velocity.direction_at(self, t: F64) -> Vector? {
 pub fn direction_at(chain: Chain, position: Position) -> Vector? {
   require chain.has(position)
 
-  for segment in position.segment..chain.curves.size {
-    t = if segment == position.segment { position.t } else { 0.0 }
-    if Velocity.of(chain.curves[segment]).direction_at(t) is some(direction) { return direction }
-  }
+  pause = chain.pause_at(position.segment)
+    else return Velocity.of(chain.curves[position.segment]).direction_at(position.t)
 
-  for curve in reverse chain.curves[..position.segment] {
-    if Velocity.of(curve).direction_at(1.0) is some(direction) { return direction }
-  }
-
-  none
+  if chain.curves.get(pause.end) is some(next) { return Velocity.of(next).direction_at(0.0) }
+  Velocity.of(try chain.curves.get(pause.first - 1)).direction_at(1.0)
 }

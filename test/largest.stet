@@ -60,6 +60,18 @@ fn check_long_path(size: Size) {
   check("dash with no gap", () => ruler.dash([1e-11, 0]) is [whole] and whole.is_closed())
 }
 
+fn check_long_pause(size: Size) {
+  pause = List.filled(size, Segment<Point>.line_to(xy(1, 0)))
+  track = plane.path(xy(0, 0), pause)
+  check("directions in a pause", () => {
+    for segment in 0..size {
+      if track.direction_at(bezier.Position { segment, t: 0 })?.x != 1.0 { return false }
+    }
+
+    true
+  })
+}
+
 fn check_finest_outline() {
   // This is the parabola y = x², whose gap below a chord is a quarter of its width squared.
   parabola = plane.path(xy(-1, 1), [:quadratic_to(xy(0, -1), xy(1, 1))])
@@ -81,5 +93,6 @@ fn check_finest_outline() {
 
 fn main() {
   check_long_path(1_000_000)
+  check_long_pause(1_000_000)
   check_finest_outline()
 }
