@@ -25,3 +25,17 @@ test "the error rate is a true bound, however close a cusp is" (seed: u64) {
     expect length(velocity, low, low + part).is_near(finely.sum(), allowed)
   }
 }
+
+// The bound is loose, so one that shrank too fast would only be untrue below what rounding can
+// show.
+test "the error rate falls no faster than an 8-point rule's error can" {
+  velocity = Velocity {
+    constant: vec3(1.0, 0.0, 0.0),
+    linear: vec3(0.0, 1.0, 0.0),
+    quadratic: Vector.zero(),
+  }
+
+  width = each(1e-2, 1e-3)
+  fall = error_rate(velocity, 0.0, width) / error_rate(velocity, 0.0, width / 2.0)
+  expect fall.log2().is_near(16.0, 0.01)
+}

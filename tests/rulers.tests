@@ -44,6 +44,13 @@ test "samples are even on a curve that speeds up from a standstill" {
   for i, point in line.ruler(1e-9).sample(1001) { expect point.x.is_near(F64(i), 1e-9) }
 }
 
+// Newton's method stalls here, so this is up to the bisections after it.
+test "a place just after a standstill is found to within rounding, whatever the accuracy" {
+  line = plane.path(xy(0, 0), [:cubic_to(xy(0, 0), xy(0, 0), xy(1000, 0))])
+  distance = 10.0.powi(-each(0..20))
+  expect line.ruler(each(1000.0, 1.0)).point_at(distance).x.is_near(distance, 1e-12)
+}
+
 test "samples are even through a cusp" {
   // It goes out to x = 4, and comes back to 3.
   hairpin = plane.path(xy(0, 0), [:quadratic_to(xy(6, 0), xy(3, 0))])
