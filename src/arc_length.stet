@@ -10,10 +10,12 @@ import ./velocity { Velocity }
 // One curve's stretch from t = low to t = high, and how far along the chain its two ends are.
 data Span { segment: Int, low: Fraction, high: Fraction, start: F64, end: F64 }
 
-// The spans cover the chain, in order.
+// The spans cover the chain, in order. The joints are how far along it each curve starts, and then
+// the last one ends.
 pub type Measured {
   pub readonly chain: Chain,
   spans: List<Span>,
+  joints: List<F64>,
   pub readonly length: F64,
   pub readonly largest_coordinate: F64,
 }
@@ -37,7 +39,7 @@ pub fn measure(take chain: Chain, accuracy: F64) -> Measured fails TooFine {
 
   // With a plain sum, rounding would grow with the number of curves, and could pass the accuracy.
   var total = math.ExactSum.new(), length = 0.0
-  var spans = List<Span>(), cuts = List<Fraction>()
+  var spans = List<Span>(), joints: List<F64> = [0.0], cuts = List<Fraction>()
   for segment, curve in chain.curves {
     velocity = Velocity.of(curve)
     allowed_error = max(relative_error * curve.polygon_length(), negligible_error)
@@ -51,9 +53,11 @@ pub fn measure(take chain: Chain, accuracy: F64) -> Measured fails TooFine {
       spans.push(Span { segment, low, high, start: length, end })
       (low, length) = (high, end)
     }
+
+    joints.push(length)
   }
 
-  Measured { chain, spans, length, largest_coordinate }
+  Measured { chain, spans, joints, length, largest_coordinate }
 }
 
 // Adds the t at which each span between low and high ends.
@@ -74,6 +78,12 @@ fn add_cuts(
   middle = between(low, high, 0.5)
   add_cuts(edit cuts, velocity, low, middle, allowed_error, halvings_left - 1)
   add_cuts(edit cuts, velocity, middle, high, allowed_error, halvings_left - 1)
+}
+
+// How far along the chain one of its curves starts and ends.
+pub fn Measured.ends_of(self, segment: Size) -> (F64, F64) {
+  end = @joints.get(segment + 1) else panic("the joints cover the chain")
+  (@joints[segment], end)
 }
 
 // The inverse of position_at.

@@ -191,8 +191,8 @@ fn place_to_cut(measured: Measured, distance: F64) -> Position {
   claim measured.chain.has(result)
 
   position = measured.position_at(distance)
-  (start, end) = (Position { ..position, t: 0.0 }, Position { ..position, t: 1.0 })
-  (before, after) = (distance - measured.distance_at(start), measured.distance_at(end) - distance)
+  (start, end) = measured.ends_of(position.segment)
+  (before, after) = (distance - start, end - distance)
   if min(before, after) > slack_of(measured) { return position }
-  if before < after { start } else { end }
+  Position { ..position, t: if before < after { 0.0 } else { 1.0 } }
 }
