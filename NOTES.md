@@ -5,11 +5,19 @@
   are offered.
 - **Whose arithmetic can a tolerance be too fine for?** We take it to be the package's own, which is
   F64. If the user's point type is coarser, such as F32 or Int, what it rounds away counts as
-  rounding, and comes on top of the tolerance.
+  rounding, and comes on top of the tolerance. So F32 points near a million accept a tolerance of
+  0.001, and are out by about 0.03. To refuse that, a `Space` would have to be told how fine they are.
 - **Can a path have several contours?** We take a path to be one unbroken line, so that its length,
   its dashes and its halves each have one meaning. A glyph is a list of paths.
 - **Should there be a limit on the number of dashes?** We set none. So a pattern with real gaps that's
-  a billionth of the path's length is accepted, and uses up memory on its billion dashes.
+  a billionth of the path's length is accepted, and uses up memory on its billion dashes. Ten
+  million take 3.7 GB. The alternative is a limit that the caller can set.
+- **Should a gap that's only rounding be closed with a line?** We close any gap, however small. So a
+  path that starts at x = 0.3 and comes back to 0.1 + 0.2 ends with a line of 6e-17, and its direction
+  at the very end is that line's. The alternative is to move the user's last point.
+- **Should a ruler move a distance onto a joint that it only misses by rounding?** Only dashing does.
+  So a split at `ruler.position_at(distance)` can leave a stub of 1e-16 round a corner. Moving it would
+  put a tiny jump in travel at each joint.
 
 ## Rules that must always hold
 1. A flattened outline never strays from the true curve by more than my tolerance, apart from
@@ -20,14 +28,19 @@
 3. The two halves of a split trace the original curve, and meet with no gap.
 4. The bounds contain the curve, and touch it on every side.
 5. A length, a distance along a path, or the distance to a nearest point is right to within the
-   accuracy that I asked for, even at a cusp.
-6. Dashes lie on the path, in order, where my pattern puts them.
+   accuracy that I asked for, even at a cusp. On a closed path, that's for each lap.
+6. Dashes lie on the path, in order, where my pattern puts them, with no stubs or slivers from
+   rounding.
+7. Looking up a point, a direction or a distance along a path doesn't take time for the rest of it.
 
 ## Other rules that a user would notice
 - The end of one segment and the start of the next are the same place. A cut there leaves no stub,
   and a section from one to the other is a dot.
 - A split at either end of a path gives a dot and the whole path.
 - A segment of no length has the direction of the next segment that has one, or else of the last.
+- Where a curve is at a standstill, a turn that's under about a millionth of its size is ignored in
+  its direction. So is a control point that's only off its end by about 1e-14 of that size.
+- Beside a cusp, `distance_at` can dip as t rises, by a tiny part of the accuracy.
 - A dash pattern isn't stretched to fit a closed path.
 - Dashing has a slack for rounding: 1e-12 of the path's length, or 1e-14 of its largest coordinate if
   that's more. A dash's end that's that close to a joint or to an end of the path counts as being

@@ -61,19 +61,23 @@ one, with t from 0 to 1. bezier.stet describes each call in full.
 - Tolerances and accuracies are distances, in your own units. One fails with `TooFine` if it's less
   than 1e-12 of the largest coordinate (or, for a length, of the length of the control polygon), or
   less than 1e-100. The failure has the finest that would be accepted.
-- The work is done in F64. If your points are F32 or whole numbers, their own rounding comes on top.
+- The work is done in F64. If your points are F32 or whole numbers, their own rounding comes on top,
+  and a tolerance that's finer than they are isn't refused.
+- A ruler's accuracy is for one lap of a closed path. Each further lap adds the error in its length.
 - A coordinate fails with `BadCoordinate` unless it's between -1e100 and 1e100.
 - Where a curve bulges out to a side of its bounds, that side is rounded outward by about 1e-14 of
   the coordinates, so the arch above has a top a hair over 75.
-- Nothing but memory limits how many samples or dashes you can ask for. The time that dashing takes
-  goes with the number of dashes that you get, and not with how often the pattern repeats.
+- Nothing but memory limits how many samples or dashes you can ask for, and a dash takes about
+  400 bytes. The time that dashing takes goes with the number of dashes that you get, and not with how
+  often the pattern repeats.
 
 ## What's proved
 The true curve is the textbook's formula, worked out in F64. It and the promises about it are in
 src/textbook.stet, and the calls in bezier.stet carry them as claims. They're about the coordinates
-that are read from your points and that are handed to your function to build one. That a `Space`
-passes x, y and z in the right order is only tested, and the generic calls are proved for the point
-types that this project uses.
+that are read from your points and that are handed to your function to build one. Two things around
+them are only tested: that a `Space` passes x, y and z in the right order, and that `start()`, `end()`
+and `segments()` read a path back faithfully, including a half, a section or a dash. The generic calls
+are proved for the point types that this project uses.
 
 Rounding goes with size, so errors here are fractions of the largest coordinate of any control point.
 For all but outlines, that's taken on each axis by itself. **These bounds are proved for coordinates
@@ -82,6 +86,7 @@ up to 1e20.** A size under 1e-20 counts as 1e-20, or for splits and sections, on
 - **Outlines.** Every point of the true curve is within the tolerance of the outline, and every point
   of the outline is within it of the curve, for tolerances from 1e-20 to 1e20. That includes all
   rounding, unless the tolerance is under 1e-10 of the size, when it may be over by 5e-12 of the size.
+  So at the very finest tolerance, the proof only keeps it within six times that tolerance.
 - **Bounds** contain the true curve to within 5e-12 of the size, and it touches every side to within
   1e-13.
 - **Splits.** When the cut is inside a segment, each half traces the original to within 1e-13 of that
@@ -119,5 +124,7 @@ accepted, and that a ruler's table covers its path.
   less than the proofs allow. No computed point may fall outside the bounds at all.
 - Beyond the proofs' range, from about 1e-96 to 1e100, those four give exactly the answers that they
   give at an ordinary size, scaled.
-- Nothing is proved about time. Patterns that repeat 1e12 times are tested, and test/largest.stet runs
-  a path of a million segments, where each call takes under a second.
+- Nothing is proved about time. Patterns that repeat 1e12 times are tested, and so are lookups on
+  tracks that stand still for long. test/largest.stet runs a path of a million segments, where each
+  call takes under a second. `nearest` can be slower where a whole path is about equally near: from a
+  circle's center, at the finest accuracy, it takes about a second for each time that it goes round.

@@ -355,7 +355,7 @@ pub fn Path.length(self, accuracy: F64) -> F64 fails TooFine {
 pub type Ruler<Point: Owned> { space: Space<Point>, measured: Measured }
 
 // Every distance that the ruler takes or gives is right to within the accuracy, which is refused
-// when it would be for `length`.
+// when it would be for `length`. On a closed path that's for one lap, and each lap adds its error.
 pub fn Path.ruler(self, accuracy: F64) -> Ruler<Point> fails TooFine {
   claim if succeeds {
     identical(result.measured.chain, @chain) and identical(result.space, @space)
