@@ -1,6 +1,6 @@
 import bezier { Bounds }
 import ./model
-import ./shapes { Point3, Shape, arch, offered, plane, square, xy }
+import ./shapes { Point3, Shape, arch, offered, plane, square, xy, world, xyz }
 
 test "lines flatten to their own corners" {
   expect square().flatten(1e-9) == [xy(0, 0), xy(10, 0), xy(10, 10), xy(0, 10), xy(0, 0)]
@@ -63,16 +63,29 @@ test "no part of the curve is left out of the outline" (shape: Shape, fineness: 
   }
 }
 
-test "the outline never strays from the curve" (shape: Shape, fineness: Fineness) {
-  path = shape.path()
-  tolerance = fineness.units * shape.frame.unit
+fn stays_near(path: bezier.Path<Point3>, tolerance: F64, rounding: F64) -> Bool {
   corners = path.flatten(tolerance)
   curves = model.curves(path)
   for i in 1..corners.size {
     point = corners[i - 1].mix(corners[i], 0.45)
-    allowed = tolerance + shape.rounding()
-    expect curves.any(controls => model.distance_to_curve(point, controls) <= allowed)
+    allowed = tolerance + rounding
+    if not curves.any(controls => model.distance_to_curve(point, controls) <= allowed) {
+      return false
+    }
   }
+
+  true
+}
+
+test "the outline never strays from the curve" (shape: Shape, fineness: Fineness) {
+  expect stays_near(shape.path(), fineness.units * shape.frame.unit, shape.rounding())
+}
+
+test "nor does it in a hairpin, whose two sides are almost equally near" {
+  hairpin = world.path(xyz(0.9, 0.5, 0.2), [
+    :cubic_to(xyz(1, 1, 0.3), xyz(0.9, 0.9, 0.3), xyz(1, 0.5, 0.2)),
+  ])
+  expect stays_near(hairpin, 4e-4, 0)
 }
 
 test "the outline stays inside the bounds, with no allowance for rounding" (shape: Shape) {

@@ -44,7 +44,16 @@ pub fn derivative(controls: [Point3]) -> List<Point3> {
 // The least value of a function of t, from 0 to 1.
 pub fn least(f: fn(F64) -> F64) -> F64 {
   var best = min(f(0.0), f(1.0))
-  for t in dips(f) { best = min(best, f(t)) }
+  for t in dips(f) {
+    // A hairpin has two dips that are too close for one scan to tell apart.
+    (low, high) = (max(t - 0.07, 0.0), min(t + 0.07, 1.0))
+    for share in dips(share => f(low + (high - low) * share)) {
+      best = min(best, f(low + (high - low) * share))
+    }
+
+    best = min(best, f(t))
+  }
+
   best
 }
 
