@@ -1,14 +1,6 @@
 # Notes
 
 ## Open questions about the spec
-- **How many coordinates does a point have?** A glyph needs two and a camera track three, so both
-  are offered.
-- **Whose arithmetic can a tolerance be too fine for?** We take it to be the package's own, which is
-  F64. If the user's point type is coarser, such as F32 or Int, what it rounds away counts as
-  rounding, and comes on top of the tolerance. So F32 points near a million accept a tolerance of
-  0.001, and are out by about 0.03. To refuse that, a `Space` would have to be told how fine they are.
-- **Can a path have several contours?** We take a path to be one unbroken line, so that its length,
-  its dashes and its halves each have one meaning. A glyph is a list of paths.
 - **Should there be a limit on the number of dashes?** We set none. So a pattern with real gaps that's
   a billionth of the path's length is accepted, and uses up memory on its billion dashes. Ten
   million take 3.7 GB. The alternative is a limit that the caller can set.
@@ -28,7 +20,8 @@
 3. The two halves of a split trace the original curve, and meet with no gap.
 4. The bounds contain the curve, and touch it on every side.
 5. A length, a distance along a path, or the distance to a nearest point is right to within the
-   accuracy that I asked for, even at a cusp. On a closed path, that's for each lap.
+   accuracy that I asked for, even at a cusp. On a closed path, an accuracy that's at least 1,000
+   times the finest holds for 1,000 laps in either direction.
 6. Dashes lie on the path, in order, where my pattern puts them, with no stubs or slivers from
    rounding.
 7. Looking up a point, a direction or a distance along a path doesn't take time for the rest of it.
