@@ -4,9 +4,6 @@
 - **Should there be a limit on the number of dashes?** We set none. So a pattern with real gaps that's
   a billionth of the path's length is accepted, and uses up memory on its billion dashes. Ten
   million take 3.7 GB. The alternative is a limit that the caller can set.
-- **Should a gap that's only rounding be closed with a line?** We close any gap, however small. So a
-  path that starts at x = 0.3 and comes back to 0.1 + 0.2 ends with a line of 6e-17, and its direction
-  at the very end is that line's. The alternative is to move the user's last point.
 - **Should a ruler move a distance onto a joint that it only misses by rounding?** Only dashing does.
   So a split at `ruler.position_at(distance)` can leave a stub of 1e-16 round a corner. Moving it would
   put a tiny jump in travel at each joint.
@@ -25,6 +22,7 @@
 6. Dashes lie on the path, in order, where my pattern puts them, with no stubs or slivers from
    rounding.
 7. Looking up a point, a direction or a distance along a path doesn't take time for the rest of it.
+8. Closing a path never leaves me a piece that's only rounding.
 
 ## Other rules that a user would notice
 - The end of one segment and the start of the next are the same place. A cut there leaves no stub,

@@ -64,6 +64,9 @@ one, with t from 0 to 1. bezier.stet describes each call in full.
 - The work is done in F64. If your points are F32 or whole numbers, their own rounding comes on top,
   and a tolerance that's finer than they are isn't refused.
 - A ruler's accuracy is for one lap of a closed path. Each further lap adds the error in its length.
+- If a closed path's last point misses its start by no more than 1e-14 of its largest coordinate, on
+  every axis, it's moved onto the start, and no line is added. Points just before it that are at
+  exactly the same place move with it, control points included. Every other point is kept exactly.
 - A coordinate fails with `BadCoordinate` unless it's between -1e100 and 1e100.
 - Where a curve bulges out to a side of its bounds, that side is rounded outward by about 1e-14 of
   the coordinates, so the arch above has a top a hair over 75.
@@ -97,8 +100,10 @@ up to 1e20.** A size under 1e-20 counts as 1e-20, or for splits and sections, on
 - **`path.point_at`** is the true curve's point, to within 3e-14.
 
 These hold at any size:
-- A path has the coordinates of the points that you gave, in order. No path has a gap between its
-  segments, whether it was built, split or dashed, and a closed path ends where it starts.
+- A path has the coordinates of the points that you gave, in order, apart from those that closing
+  moves. It moves just the points that "Precision" says, and only adds a line across a wider gap.
+- No path has a gap between its segments, whether it was built, split or dashed, and a closed path
+  ends where it starts.
 - A split keeps every other segment as it was, and its halves meet exactly, at the point of the
   position that you gave, even at a joint.
 - Each edge of an outline is the chord of a piece whose control points are within the tolerance of

@@ -10,6 +10,7 @@ import vectors { vec3 }
 import ./src/arc_length { Measured }
 import ./src/bounds
 import ./src/chain { Chain }
+import ./src/closing
 import ./src/curve { Curve, Vector }
 import ./src/dashes
 import ./src/flattening
@@ -106,23 +107,23 @@ pub fn Space.path(self, start: Point, segments: [Segment<Point>]) -> Path<Point>
   Path { space: self, chain: chain.open(@curves(start, segments)) }
 }
 
-// Makes a closed path. If the segments don't end exactly at the start, a line back to it is added.
+// Makes a closed path. If the segments don't end at the start, a line back to it is added.
+//
+// But if they only miss it by rounding, which is up to 1e-14 of the largest coordinate on every
+// axis, the last point is moved onto the start. So are any just before it that are at the same
+// place.
 pub fn Space.closed_path(self, start: Point, segments: [Segment<Point>]) -> Path<Point>
     fails BadCoordinate {
   claim succeeds == @accepts_all(start, segments)
   claim if succeeds {
     drawn = @curves(start, segments)
-    (first, last) = (drawn[0].start(), drawn[drawn.size - 1].end())
     identical(result.space, self)
       and result.is_closed()
       and @draws(start, segments, drawn)
-      and identical(
-        result.chain.curves,
-        if last == first { drawn } else { drawn + [:line(last, first)] },
-      )
+      and closing.closes(result.chain.curves, drawn, bounds.largest_coordinate(drawn))
   }
 
-  Path { space: self, chain: chain.closed(@curves(start, segments)) }
+  Path { space: self, chain: chain.closed(closing.close(@curves(start, segments))) }
 }
 
 fn Space.curves(self, start: Point, segments: [Segment<Point>]) -> List<Curve> fails BadCoordinate {
@@ -306,7 +307,7 @@ pub fn Path.bounds(self) -> Bounds<Point> {
 //
 // A tolerance is refused if it's less than 1e-12 of the path's largest coordinate, or than 1e-100.
 pub fn Path.flatten(self, tolerance: F64) -> List<Point> fails TooFine {
-  spec size = bounds.largest_coordinate(@chain)
+  spec size = bounds.largest_coordinate(@chain.curves)
 
   claim succeeds == (tolerance >= size * 1e-12 and tolerance >= 1e-100)
   claim if succeeds {

@@ -31,7 +31,7 @@ pub fn measure(take chain: Chain, accuracy: F64) -> Measured fails TooFine {
   claim if succeeds { identical(result.chain, chain) }
 
   polygon_length = math.sum_of(chain.curves, curve => curve.polygon_length())
-  largest_coordinate = bounds.largest_coordinate(chain)
+  largest_coordinate = bounds.largest_coordinate(chain.curves)
   precision.check_tolerance(accuracy, max(largest_coordinate, polygon_length))
 
   // The curves share half of the allowed error by their sizes, and the rest is left for rounding.

@@ -148,18 +148,16 @@ fn roots(a: F64, b: F64, c: F64) -> [F64; 2] {
 }
 
 // The size of the largest coordinate of any control point, which sets how coarse rounding is.
-pub fn largest_coordinate(chain: Chain) -> F64 {
+pub fn largest_coordinate(curves: [Curve]) -> F64 {
   // It's the least size that every curve fits. None does if a coordinate is NaN.
   claim every size: F64 {
-    if all_fit(chain.curves, size) { result <= size and all_fit(chain.curves, result) }
+    if all_fit(curves, size) { result <= size and all_fit(curves, result) }
   }
 
   var largest = 0.0
-  for done, curve in chain.curves {
+  for done, curve in curves {
     invariant every size: F64 {
-      if all_fit(chain.curves, size) {
-        0.0 <= largest <= size and all_fit(chain.curves[..done], largest)
-      }
+      if all_fit(curves, size) { 0.0 <= largest <= size and all_fit(curves[..done], largest) }
     }
 
     largest = max(largest, largest_of(curve))

@@ -24,14 +24,12 @@ pub fn open(take curves: List<Curve>) -> Chain {
   Chain { pauses: pauses_in(curves), curves, is_closed: false }
 }
 
-// Adds a line back to the start, unless the curves already end there.
 pub fn closed(take curves: List<Curve>) -> Chain {
   require curves.size > 0
   proved require is_unbroken(curves)
+  proved require meet(curves[curves.size - 1].end(), curves[0].start())
 
-  (start, end) = (curves[0].start(), curves[curves.size - 1].end())
-  all = if end == start { curves } else { curves + [:line(end, start)] }
-  Chain { pauses: pauses_in(all), curves: all, is_closed: true }
+  Chain { pauses: pauses_in(curves), curves, is_closed: true }
 }
 
 // A whole run of curves that are each a single point, from the first up to but not including the

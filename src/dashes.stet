@@ -21,7 +21,7 @@ BadPattern is Shown {
 // Two distances along the path that are this close may differ only by rounding, either in their
 // sums or in the coordinates that they were measured from.
 fn slack_of(measured: Measured) -> F64 {
-  max(precision.finest(measured.length), 1e-14 * measured.largest_coordinate)
+  max(precision.finest(measured.length), precision.slack(measured.largest_coordinate))
 }
 
 // Where a dash starts and ends, as distances.

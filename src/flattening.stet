@@ -11,7 +11,7 @@ import ./textbook
 pub const max_halvings = 40
 
 pub fn flatten(chain: Chain, tolerance: F64) -> List<Vector> fails TooFine {
-  spec size = bounds.largest_coordinate(chain)
+  spec size = bounds.largest_coordinate(chain.curves)
 
   claim succeeds == (tolerance >= size * 1e-12 and tolerance >= 1e-100)
   claim if succeeds {
@@ -24,7 +24,7 @@ pub fn flatten(chain: Chain, tolerance: F64) -> List<Vector> fails TooFine {
     outlining.outline_keeps_tolerance(result, chain.curves, tolerance)
   }
 
-  precision.check_tolerance(tolerance, bounds.largest_coordinate(chain))
+  precision.check_tolerance(tolerance, bounds.largest_coordinate(chain.curves))
 
   var corners: List<Vector> = [chain.start()]
   for curve in chain.curves { add_corners(edit corners, curve, tolerance, max_halvings) }

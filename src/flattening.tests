@@ -11,7 +11,7 @@ test "halving reaches the finest tolerance, with halvings to spare" (seed: u64) 
       _ => vec3(0.0, 0.0, 0.0).map(_ => (offset + F64(rng.between(-3, 3))) * size),
     )
     var piece = Curve.cubic(points[0], points[1], points[2], points[3])
-    tolerance = precision.finest(bounds.largest_coordinate(chain.open([piece])))
+    tolerance = precision.finest(bounds.largest_coordinate([piece]))
 
     var halvings = 0
     while not is_flat(piece, tolerance) {

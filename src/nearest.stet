@@ -33,7 +33,7 @@ pub fn find(chain: Chain, target: Vector, accuracy: F64) -> Found fails TooFine 
 
   precision.check_tolerance(
     accuracy,
-    max(bounds.largest_coordinate(chain), target.max_abs_component()),
+    max(bounds.largest_coordinate(chain.curves), target.max_abs_component()),
   )
 
   best = visit(chain, target, Position { segment: 0, t: 0.0 })

@@ -33,6 +33,10 @@ TooFine is Shown {
 // The fixed floor keeps a tolerance's square from underflowing.
 pub fn finest(size: F64) -> F64 { max(size * 1e-12, 1e-100) }
 
+// Two numbers that were worked out from ones up to this size, and are this close, may differ only
+// by rounding. It's a hundredth of the finest tolerance, so there's room to treat them as the same.
+pub fn slack(size: F64) -> F64 { 1e-14 * size }
+
 pub fn check_tolerance(requested: F64, size: F64) fails TooFine {
   claim succeeds == (requested >= size * 1e-12 and requested >= 1e-100)
 
