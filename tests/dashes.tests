@@ -1,6 +1,6 @@
 import bezier
 import ./model
-import ./shapes { Point2, Shape, arch, plane, square, xy }
+import ./shapes { Point2, Shape, Sides, Steps, arch, plane, square, staircase, xy }
 
 // Where each dash starts and ends, on a line along the x axis.
 fn dashes_on_line(length: F64, pattern: [F64], offset: F64 = 0.0) -> List<(F64, F64)> {
@@ -140,7 +140,6 @@ test "far from the origin, a pattern that's lost in the coordinates' rounding is
   expect ruler.dash([2, 2]).size == 4
 }
 
-type Steps = Int where 0 <= it <= 4
 type Pattern = List<Steps> where 1 <= it.size <= 5
 
 // Walks a path that's this many steps long, one step at a time, and lists each run of ink as its
@@ -219,28 +218,6 @@ test "runs of joined dashes lie where a walk puts them" (strokes: Strokes, offse
   for i, (first, steps) in runs {
     expect dashes[i].0.is_near(F64(first), 1e-12) and dashes[i].1.is_near(F64(first + steps), 1e-12)
   }
-}
-
-// One side of a staircase, which is a whole number of steps long, however it's drawn.
-type Drawing = line | quadratic | cubic_from_rest
-data Side { extra_steps: Steps, drawing: Drawing }
-type Sides = List<Side> where 1 <= it.size <= 8
-
-fn staircase(sides: [Side], step: F64, origin: F64) -> bezier.Path<Point2> {
-  var segments = List<bezier.Segment<Point2>>(), across = 0, up = 0, pen = xy(origin, origin)
-  for i, side in sides {
-    if i % 2 == 0 { across += 1 + side.extra_steps } else { up += 1 + side.extra_steps }
-    end = xy(origin + F64(across) * step, origin + F64(up) * step)
-    segments.push(match side.drawing {
-      :line => :line_to(end)
-      :quadratic => :quadratic_to((pen + end) * 0.5, end)
-      :cubic_from_rest => :cubic_to(pen, end, end)
-    })
-
-    pen = end
-  }
-
-  plane.path(xy(origin, origin), segments)
 }
 
 test "a dash turns just the corners that a walk takes it past" (

@@ -1,5 +1,6 @@
 import bezier { Direction }
-import ./shapes { at, plane, xy }
+import ./model
+import ./shapes { Shape, Sides, at, offered, plane, square, staircase, xy }
 
 test "a distance that misses a corner by rounding is at the corner" {
   (from, to, distance) = each((0.1, 0.3, 0.2), (0.3, 0.9, 0.6))
@@ -16,16 +17,16 @@ test "a distance that misses a corner by rounding is at the corner" {
 }
 
 test "a distance that misses an end of a closed path by rounding doesn't go round again" {
-  square = plane.closed_path(xy(0.2, 0.2), [
+  box = plane.closed_path(xy(0.2, 0.2), [
     :line_to(xy(0.3, 0.2)),
     :line_to(xy(0.3, 0.3)),
     :line_to(xy(0.2, 0.3)),
   ])
-  ruler = square.ruler(1e-6)
+  ruler = box.ruler(1e-6)
   expect ruler.position_at(0.4) == at(3, 1) and ruler.position_at(-1e-16) == at(0, 0)
 
-  (whole, dot) = square.split(ruler.position_at(0.4))
-  expect whole.segments() == square.segments() and dot.segments() == [:line_to(xy(0.2, 0.2))]
+  (whole, dot) = box.split(ruler.position_at(0.4))
+  expect whole.segments() == box.segments() and dot.segments() == [:line_to(xy(0.2, 0.2))]
 }
 
 // The last of such a curve is too short to change the ruler's sum.
@@ -35,4 +36,66 @@ test "a split at the exact distance of a joint where a curve comes to rest leave
   ruler = path.ruler(1e-11)
   (first, second) = path.split(ruler.position_at(ruler.distance_at(at(0, 1))))
   expect first.segment_count() == 1 and second.segment_count() == 1
+}
+
+test "of two joints that are both within rounding, a distance is at the nearer" {
+  path = plane.path(xy(0, 0), [:line_to(xy(1, 0)), :line_to(xy(1, 4e-15)), :line_to(xy(2, 4e-15))])
+  ruler = path.ruler(1e-6)
+  expect ruler.position_at(1.0 + each(-1e-14, 1e-15)) == at(0, 1)
+  expect ruler.position_at(1.0 + each(3e-15, 1e-14)) == at(1, 1)
+}
+
+test "dashing keeps its own wider slack" {
+  ruler = square().ruler(1e-6)
+  expect ruler.position_at(10.0 + 1e-11).segment == 1
+  expect ruler.dash([10.0 + 1e-11, 100]).map(dash => dash.end()) == [xy(10, 0)]
+}
+
+test "a split at a corner's distance has whole sides on either hand" (sides: Sides) {
+  step = each(1.0, 0.1, 0.3 / 7.0)
+  path = staircase(sides, step, each(0.0, 100.1, -4_000_000.1))
+  ruler = path.ruler(offered(() => path.ruler(0)) else panic("zero is refused"))
+  var steps = 0
+  for i, side in sides {
+    steps += 1 + side.extra_steps
+    first = path.split(ruler.position_at(F64(steps) * step)).0
+    expect first.segments() == path.segments()[..=i]
+  }
+}
+
+test "a distance is at a joint just when it's within rounding of one, on any lap" (shape: Shape) {
+  path = shape.path()
+  finest = offered(() => path.ruler(0)) else panic("zero is refused")
+  ruler = path.ruler(each(finest, shape.frame.unit))
+  length = ruler.length()
+  if length == 0.0 { return }
+
+  slack = model.ruler_slack(path, length)
+  ends = List.filled_by(path.segment_count(), segment => ruler.distance_at(at(segment, 1)))
+  laps = if shape.is_closed { 2 } else { 0 }
+  for lap in -laps..=laps {
+    for joint in [0.0] + ends {
+      exact = F64(lap) * length + joint
+      expected = if exact == length {
+        at(ends.size - 1, 1)
+      } else if joint == 0.0 or joint == length {
+        at(0, 0)
+      } else {
+        at(ends.find(joint) else panic("it's one of them"), 1)
+      }
+
+      for miss in [-0.8, -0.02, 0.0, 0.02, 0.8] {
+        distance = exact + miss * slack
+        expect ruler.position_at(distance) == expected
+        expect ruler.point_at(distance) == path.point_at(expected)
+        expect ruler.direction_at(distance) == path.direction_at(expected)
+      }
+
+      for distance in [exact - 1.3 * slack, exact + 1.3 * slack] {
+        if shape.is_closed or 0.0 < distance < length {
+          expect 0.0 < ruler.position_at(distance).t < 1.0
+        }
+      }
+    }
+  }
 }

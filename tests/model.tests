@@ -121,3 +121,13 @@ pub fn distance_along(path: bezier.Path<Point3>, position: bezier.Position) -> F
   all = curves(path)
   all[..position.segment].sum(each => length(each)) + length(all[position.segment], 0.0, position.t)
 }
+
+// By how much a ruler's distance may miss a joint, and still be at it.
+pub fn ruler_slack(path: bezier.Path<Point3>, path_length: F64) -> F64 {
+  var size = path_length
+  for controls in curves(path) {
+    for control in controls { size = max(size, control.max_abs_component()) }
+  }
+
+  1e-14 * size
+}

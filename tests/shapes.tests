@@ -84,3 +84,27 @@ pub table Accuracy | units: F64 {
   fair             | 1e-3
   fine             | 1e-6
 }
+
+pub type Steps = Int where 0 <= it <= 4
+
+// One side of a staircase, which is a whole number of steps long, however it's drawn.
+pub type Drawing = line | quadratic | cubic_from_rest
+pub data Side { extra_steps: Steps, drawing: Drawing }
+pub type Sides = List<Side> where 1 <= it.size <= 8
+
+pub fn staircase(sides: [Side], step: F64, origin: F64) -> bezier.Path<Point2> {
+  var segments = List<Segment<Point2>>(), across = 0, up = 0, pen = xy(origin, origin)
+  for i, side in sides {
+    if i % 2 == 0 { across += 1 + side.extra_steps } else { up += 1 + side.extra_steps }
+    end = xy(origin + F64(across) * step, origin + F64(up) * step)
+    segments.push(match side.drawing {
+      :line => :line_to(end)
+      :quadratic => :quadratic_to((pen + end) * 0.5, end)
+      :cubic_from_rest => :cubic_to(pen, end, end)
+    })
+
+    pen = end
+  }
+
+  plane.path(xy(origin, origin), segments)
+}
