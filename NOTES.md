@@ -4,9 +4,9 @@
 - **Should there be a limit on the number of dashes?** We set none. So a pattern with real gaps that's
   a billionth of the path's length is accepted, and uses up memory on its billion dashes. Ten
   million take 3.7 GB. The alternative is a limit that the caller can set.
-- **Should a ruler move a distance onto a joint that it only misses by rounding?** Only dashing does.
-  So a split at `ruler.position_at(distance)` can leave a stub of 1e-16 round a corner. Moving it would
-  put a tiny jump in travel at each joint.
+- **Should a ruler's slack at joints grow with the laps?** We keep it the same on every lap. But after
+  about 50 laps, the distance's own rounding can be more than that slack, so a split that's aimed at
+  a corner on lap 1,000 can miss it by 1e-13 of the length, and leave a piece that long.
 
 ## Rules that must always hold
 1. A flattened outline never strays from the true curve by more than my tolerance, apart from
@@ -22,12 +22,15 @@
 6. Dashes lie on the path, in order, where my pattern puts them, with no stubs or slivers from
    rounding.
 7. Looking up a point, a direction or a distance along a path doesn't take time for the rest of it.
-8. Closing a path never leaves me a piece that's only rounding.
+8. Closing a path, or splitting it at a distance, never leaves me a piece that's only rounding.
 
 ## Other rules that a user would notice
 - The end of one segment and the start of the next are the same place. A cut there leaves no stub,
   and a section from one to the other is a dot.
 - A split at either end of a path gives a dot and the whole path.
+- A joint's distance is at the end of the first segment that reaches it. On a closed path, the length
+  itself is at the path's end, and any other whole number of laps is at its start.
+- Samples aren't moved onto joints, so one can differ from `ruler.point_at` by the ruler's slack.
 - A segment of no length has the direction of the next segment that has one, or else of the last.
 - Where a curve is at a standstill, a turn that's under about a millionth of its size is ignored in
   its direction. So is a control point that's only off its end by about 1e-14 of that size.

@@ -67,6 +67,9 @@ one, with t from 0 to 1. bezier.stet describes each call in full.
 - If a closed path's last point misses its start by no more than 1e-14 of its largest coordinate, on
   every axis, it's moved onto the start, and no line is added. Points just before it that are at
   exactly the same place move with it, control points included. Every other point is kept exactly.
+- A ruler's distance that misses a joint or an end by no more than 1e-14 of the path's length, or of
+  its largest coordinate if that's more, counts as the nearest one's exact distance. So a split there
+  leaves no stub, and travel has a jump that small.
 - A coordinate fails with `BadCoordinate` unless it's between -1e100 and 1e100.
 - Where a curve bulges out to a side of its bounds, that side is rounded outward by about 1e-14 of
   the coordinates, so the arch above has a top a hair over 75.
@@ -129,6 +132,7 @@ accepted, and that a ruler's table covers its path.
   less than the proofs allow. No computed point may fall outside the bounds at all.
 - Beyond the proofs' range, from about 1e-96 to 1e100, those four give exactly the answers that they
   give at an ordinary size, scaled.
+- That a ruler moves a distance onto a joint is tested from just inside and just outside its slack.
 - Nothing is proved about time. Patterns that repeat 1e12 times are tested, and so are lookups on
   tracks that stand still for long. test/largest.stet runs a path of a million segments, where each
   call takes under a second. `nearest` can be slower where a whole path is about equally near: from a

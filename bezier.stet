@@ -378,12 +378,12 @@ BadDistance is Shown {
 
 // Returns the place that's this far from the start. A distance that's negative or more than the
 // length goes on round a closed path, and stops at the end of an open one.
+//
+// A distance that only misses a joint or an end by rounding counts as the nearest one's exactly.
+// That's up to 1e-14 of the path's length, or of its largest coordinate if that's more.
 pub fn Ruler.position_at(self, distance: F64) -> Position fails BadDistance {
   if not distance.is_finite() { fail BadDistance { value: distance } }
-
-  length = @measured.length
-  is_another_lap = @measured.chain.is_closed and length > 0.0 and not (0.0 <= distance <= length)
-  @measured.position_at(if is_another_lap { distance.floor_mod(length) } else { distance })
+  @measured.travel(distance)
 }
 
 // Returns the point at position_at(distance).

@@ -27,3 +27,12 @@ test "the spans cover each curve, and their error bounds add up to half the accu
 
   expect segment == 2 and error <= accuracy / 2.0
 }
+
+// A ruler moves the least of these onto the start, but samples don't.
+test "a place just after a standstill is solved to within rounding" {
+  zero = Vector.zero()
+  line = chain.open([:cubic(zero, zero, zero, vec3(1000.0, 0.0, 0.0))])
+  distance = 10.0.powi(-each(0..20))
+  position = measure(line, each(1000.0, 1.0)).position_at(distance)
+  expect line.point_at(position).x.is_near(distance, 1e-12)
+}
