@@ -412,6 +412,8 @@ pub fn Ruler.sample(self, count: Size) -> List<Point> {
   })
 }
 
+const default_dash_limit = 1_000_000
+
 // Cuts the path into dashes, in order. As in SVG, the pattern has the lengths of dashes and gaps in
 // turn, and the offset is how far into it the path starts. A dash of length 0 is a dot, and a gap
 // of length 0 joins the dashes beside it.
@@ -419,6 +421,7 @@ pub fn Ruler.sample(self, count: Size) -> List<Point> {
 // On a closed path, a dash that runs through the start is one piece, which comes last. If there's
 // no gap at all, the one dash is closed too.
 pub fn Ruler.dash(self, pattern: [F64], offset: F64 = 0.0) -> List<Path<Point>> fails BadPattern {
+  claim if succeeds { result.size <= default_dash_limit }
   claim if succeeds {
     every dash in result {
       @measured.chain.has_part(dash.chain) and identical(dash.space, @space)
