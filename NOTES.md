@@ -1,9 +1,6 @@
 # Notes
 
 ## Open questions about the spec
-- **Should there be a limit on the number of dashes?** We set none. So a pattern with real gaps that's
-  a billionth of the path's length is accepted, and uses up memory on its billion dashes. Ten
-  million take 3.7 GB. The alternative is a limit that the caller can set.
 - **Should a ruler's slack at joints grow with the laps?** We keep it the same on every lap. But after
   about 50 laps, the distance's own rounding can be more than that slack, so a split that's aimed at
   a corner on lap 1,000 can miss it by 1e-13 of the length, and leave a piece that long.
@@ -23,6 +20,8 @@
    rounding.
 7. Looking up a point, a direction or a distance along a path doesn't take time for the rest of it.
 8. Closing a path, or splitting it at a distance, never leaves me a piece that's only rounding.
+9. Dashing gives me every dash or refuses. It never gives more than my limit, and never refuses for
+   the limit when they fit. A refusal costs no more time or memory than the limit's worth of dashes.
 
 ## Other rules that a user would notice
 - The end of one segment and the start of the next are the same place. A cut there leaves no stub,
@@ -35,6 +34,7 @@
 - Where a curve is at a standstill, a turn that's under about a millionth of its size is ignored in
   its direction. So is a control point that's only off its end by about 1e-14 of that size.
 - Beside a cusp, `distance_at` can dip as t rises, by a tiny part of the accuracy.
+- A pattern's other faults are reported before the limit is. A limit of 0 only accepts no dashes.
 - A dash pattern isn't stretched to fit a closed path.
 - Dashing has a slack for rounding: 1e-12 of the path's length, or 1e-14 of its largest coordinate if
   that's more. A dash's end that's that close to a joint or to an end of the path counts as being

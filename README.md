@@ -55,7 +55,7 @@ one, with t from 0 to 1. bezier.stet describes each call in full.
 | `ruler.point_at(distance)`, `direction_at`, `position_at` | The place that far along. Travel goes on round a closed path, and stops at an open one's ends |
 | `ruler.distance_at(position)`, `length()` | How far along a place is, and the whole length |
 | `ruler.sample(count)` | Evenly spaced points |
-| `ruler.dash(pattern, offset)` | Dashes, as in SVG, each a path. One that runs through a closed path's start stays in one piece |
+| `ruler.dash(pattern, offset, limit)` | Dashes, as in SVG, each a path. One that runs through a closed path's start stays in one piece |
 
 ## Precision
 - Tolerances and accuracies are distances, in your own units. One fails with `TooFine` if it's less
@@ -73,9 +73,11 @@ one, with t from 0 to 1. bezier.stet describes each call in full.
 - A coordinate fails with `BadCoordinate` unless it's between -1e100 and 1e100.
 - Where a curve bulges out to a side of its bounds, that side is rounded outward by about 1e-14 of
   the coordinates, so the arch above has a top a hair over 75.
-- Nothing but memory limits how many samples or dashes you can ask for, and a dash takes about
-  400 bytes. The time that dashing takes goes with the number of dashes that you get, and not with how
-  often the pattern repeats.
+- Dashing fails with `:too_many_dashes(limit)`, a case of `BadPattern`, if you'd get more than the
+  limit. That's 1,000,000 unless you give another, and a dash takes about 400 bytes. Dashes that are
+  joined count once. The time that dashing takes goes with the number of dashes that you get, or with
+  the limit if it refuses, and not with how often the pattern repeats.
+- Nothing but memory limits how many samples you can ask for.
 
 ## What's proved
 The true curve is the textbook's formula, worked out in F64. It and the promises about it are in
@@ -117,6 +119,7 @@ These hold at any size:
   point's. That no other point is nearer is only tested.
 - The distances at which dashes are laid are on the path, in order, and don't overlap. That they
   follow the pattern, and that the path is cut at those distances, is only tested.
+- Dashing never gives more dashes than the limit. That it gives them all when they fit is only tested.
 - No index or curve parameter goes out of range, apart from the checks below.
 
 ## What's checked at run time

@@ -412,6 +412,7 @@ pub fn Ruler.sample(self, count: Size) -> List<Point> {
   })
 }
 
+// A dash takes about 400 bytes, and a pattern from a file can ask for a billion.
 const default_dash_limit = 1_000_000
 
 // Cuts the path into dashes, in order. As in SVG, the pattern has the lengths of dashes and gaps in
@@ -420,13 +421,21 @@ const default_dash_limit = 1_000_000
 //
 // On a closed path, a dash that runs through the start is one piece, which comes last. If there's
 // no gap at all, the one dash is closed too.
-pub fn Ruler.dash(self, pattern: [F64], offset: F64 = 0.0) -> List<Path<Point>> fails BadPattern {
-  claim if succeeds { result.size <= default_dash_limit }
+//
+// A pattern that would give more dashes than the limit fails with :too_many_dashes, unless it has
+// some other fault. Finding that out costs no more than the limit's worth of dashes would.
+pub fn Ruler.dash(
+  self,
+  pattern: [F64],
+  offset: F64 = 0.0,
+  limit: Size = default_dash_limit,
+) -> List<Path<Point>> fails BadPattern {
+  claim if succeeds { result.size <= limit }
   claim if succeeds {
     every dash in result {
       @measured.chain.has_part(dash.chain) and identical(dash.space, @space)
     }
   }
 
-  dashes.cut(@measured, pattern, offset).map(each => Path { space: @space, chain: each })
+  dashes.cut(@measured, pattern, offset, limit).map(each => Path { space: @space, chain: each })
 }

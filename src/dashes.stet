@@ -4,8 +4,14 @@ import ./arc_length { Measured }
 import ./chain { Chain, Position }
 import ./precision
 
-// Why a dash pattern was refused. :too_short has the least that its lengths may add up to.
-pub type BadPattern = bad_length(F64) | bad_offset(F64) | too_short(F64) | too_long
+// Why a dash pattern was refused. :too_short has the least that its lengths may add up to, and
+// :too_many_dashes has the limit.
+pub type BadPattern =
+  | bad_length(F64)
+  | bad_offset(F64)
+  | too_short(F64)
+  | too_long
+  | too_many_dashes(Size)
 
 BadPattern is Shown {
   fn text(self) -> Text {
@@ -14,6 +20,7 @@ BadPattern is Shown {
       :bad_offset(offset) => "a dash pattern can't have an offset of {offset}"
       :too_short(least) => "a dash pattern for this path has to add up to at least {least}"
       :too_long => "a dash pattern's lengths add up to more than an F64 can hold"
+      :too_many_dashes(limit) => "this pattern would give more dashes than the limit of {limit}"
     }
   }
 }
@@ -85,8 +92,10 @@ fn add_stroke(edit strokes: List<Stroke>, stroke: Stroke) {
   }
 }
 
-// Returns the dashes that fall between 0 and the length, with any that touch joined into one.
-fn lay_out(pattern: [F64], offset: F64, length: F64, slack: F64) -> List<Dash> fails BadPattern {
+// Returns the dashes that fall between 0 and the length, with any that touch joined into one. It
+// gives up as soon as they're sure to be over the limit.
+fn lay_out(pattern: [F64], offset: F64, length: F64, slack: F64, limit: Size) -> List<Dash>
+    fails BadPattern {
   claim if succeeds { is_in_order(result, length) }
 
   cycle = Cycle.of(pattern, slack)
@@ -118,6 +127,9 @@ fn lay_out(pattern: [F64], offset: F64, length: F64, slack: F64) -> List<Dash> f
       }
 
       if clip(placed, length) is some(part) { add_or_join(edit laid, part, is_joined) }
+
+      // On a closed path, the first and the last may still become one.
+      if laid.size - 1 > limit { fail :too_many_dashes(limit) }
     }
   }
 
@@ -153,12 +165,14 @@ fn add_or_join(edit laid: List<Dash>, dash: Dash, is_joined: Bool) {
   }
 }
 
-pub fn cut(measured: Measured, pattern: [F64], offset: F64) -> List<Chain> fails BadPattern {
+pub fn cut(measured: Measured, pattern: [F64], offset: F64, limit: Size) -> List<Chain>
+    fails BadPattern {
+  claim if succeeds { result.size <= limit }
   claim if succeeds {
     every dash in result { measured.chain.has_part(dash) }
   }
 
-  laid = lay_out(pattern, offset, measured.length, slack_of(measured))
+  laid = lay_out(pattern, offset, measured.length, slack_of(measured), limit)
 
   // A closed path has no ends, so a dash that runs through its start stays in one piece.
   if measured.chain.is_closed
@@ -166,6 +180,7 @@ pub fn cut(measured: Measured, pattern: [F64], offset: F64) -> List<Chain> fails
       and laid.last() is some(last)
       and first.start == 0.0
       and last.end == measured.length {
+    if max(laid.size - 1, 1) > limit { fail :too_many_dashes(limit) }
     if laid.size == 1 { return [measured.chain] }
 
     var chains = laid[1..laid.size - 1].map(dash => section(measured, dash, passes_start: false))
@@ -173,6 +188,7 @@ pub fn cut(measured: Measured, pattern: [F64], offset: F64) -> List<Chain> fails
     return chains
   }
 
+  if laid.size > limit { fail :too_many_dashes(limit) }
   laid.map(dash => section(measured, dash, passes_start: false))
 }
 

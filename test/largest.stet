@@ -57,6 +57,11 @@ fn check_long_path(size: Size) {
   })
 
   check("dash", () => ruler.dash([0.7 * step, 0.3 * step], 0.2 * step).size == size)
+  check("too many dashes", () => {
+    _ = ruler.dash([1e-11, 1e-11]) catch refusal { return refusal == :too_many_dashes(1_000_000) }
+    false
+  })
+
   check("dash with no gap", () => ruler.dash([1e-11, 0]) is [whole] and whole.is_closed())
 }
 

@@ -15,4 +15,6 @@ test "each refusal says what was wrong" {
   expect message(() => ruler.point_at(F64.nan()))
     == "a distance along a path has to be finite, and NaN isn't"
   expect message(() => ruler.dash([1, -2])) == "a dash or a gap can't have a length of -2"
+  expect message(() => ruler.dash([1, 1], limit: 5))
+    == "this pattern would give more dashes than the limit of 5"
 }
