@@ -28,6 +28,24 @@ test "the spans cover each curve, and their error bounds add up to half the accu
   expect segment == 2 and error <= accuracy / 2.0
 }
 
+test "on a closed chain, the error bounds of 1,000 laps add up to half the accuracy" (
+  corners: [Corner; 5],
+) {
+  [a, b, c, d, e] = corners
+  curves: List<Curve> = [
+    :cubic(a.vector(), b.vector(), c.vector(), d.vector()),
+    :quadratic(d.vector(), e.vector(), a.vector()),
+  ]
+  size = max(curves.sum(curve => curve.polygon_length()), bounds.largest_coordinate(curves))
+  accuracy = each(1e4, 1.0, 1e-4, 1000.0 * precision.finest(size))
+  measured = measure(chain.closed(curves), accuracy)
+  error = measured.spans.sum(span => {
+    quadrature.error_rate(measured.velocity(span), span.low, span.high) * (span.high - span.low)
+  })
+
+  expect 1000.0 * error <= accuracy / 2.0
+}
+
 // A ruler moves the least of these onto the start, but samples don't.
 test "a place just after a standstill is solved to within rounding" {
   zero = Vector.zero()
