@@ -356,7 +356,8 @@ pub fn Path.length(self, accuracy: F64) -> F64 fails TooFine {
 pub type Ruler<Point: Owned> { space: Space<Point>, measured: Measured }
 
 // Every distance that the ruler takes or gives is right to within the accuracy, which is refused
-// when it would be for `length`. On a closed path that's for one lap, and each lap adds its error.
+// when it would be for `length`. On a closed path, an accuracy that's at least 1,000 times the
+// finest holds for 1,000 laps in either direction.
 pub fn Path.ruler(self, accuracy: F64) -> Ruler<Point> fails TooFine {
   claim if succeeds {
     identical(result.measured.chain, @chain) and identical(result.space, @space)

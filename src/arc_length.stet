@@ -27,15 +27,23 @@ const max_halvings = 52
 // halving gets nowhere. No number of curves could add it up to the finest accuracy.
 const negligible_error = 1e-130
 
+// A closed chain's accuracy holds for this many laps, as far as the arithmetic allows.
+const accurate_laps = 1000.0
+
 pub fn measure(take chain: Chain, accuracy: F64) -> Measured fails TooFine {
   claim if succeeds { identical(result.chain, chain) }
 
   polygon_length = math.sum_of(chain.curves, curve => curve.polygon_length())
   largest_coordinate = bounds.largest_coordinate(chain.curves)
-  precision.check_tolerance(accuracy, max(largest_coordinate, polygon_length))
+  size = max(largest_coordinate, polygon_length)
+  precision.check_tolerance(accuracy, size)
+
+  // Each lap adds the error in the length again.
+  laps = if chain.is_closed { accurate_laps } else { 1.0 }
+  lap_accuracy = max(accuracy / laps, precision.finest(size))
 
   // The curves share half of the allowed error by their sizes, and the rest is left for rounding.
-  relative_error = min(accuracy / polygon_length, 1.0) / 2.0
+  relative_error = min(lap_accuracy / polygon_length, 1.0) / 2.0
 
   // With a plain sum, rounding would grow with the number of curves, and could pass the accuracy.
   var total = math.ExactSum.new(), length = 0.0

@@ -51,6 +51,10 @@ fn check_long_path(size: Size) {
   ruler = path.ruler(1e-11)
   step = tau / F64(size)
   check("split", () => path.split(ruler.position_at(1)).0.length(1e-11).is_near(1.0, 2e-11))
+  check("1,000 laps", () => {
+    (path.ruler(1e-8).point_at(1.0 - 1000.0 * tau) - on_circle(1)).length() <= 1e-8
+  })
+
   check("sample", () => {
     points = ruler.sample(size + 1)
     (points[size] - on_circle(tau * F64(size) / F64(size + 1))).length() <= 1e-11
