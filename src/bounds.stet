@@ -149,6 +149,8 @@ fn roots(a: F64, b: F64, c: F64) -> [F64; 2] {
 
 // The size of the largest coordinate of any control point, which sets how coarse rounding is.
 pub fn largest_coordinate(curves: [Curve]) -> F64 {
+  require curves.size > 0
+
   // It's the least size that every curve fits. None does if a coordinate is NaN.
   claim every size: F64 {
     if all_fit(curves, size) { result <= size and all_fit(curves, result) }
