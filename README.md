@@ -108,7 +108,8 @@ up to 1e20.** A size under 1e-20 counts as 1e-20, or for splits and sections, on
 
 These hold at any size:
 - A path has the coordinates of the points that you gave, in order, apart from those that closing
-  moves. It moves just the points that "Precision" says, and only adds a line across a wider gap.
+  moves. It moves just the points that "Precision" says, and only adds a line across a wider gap. It
+  never pulls apart two neighboring points that were at the same place.
 - No path has a gap between its segments, whether it was built, split or dashed, and a closed path
   ends where it starts.
 - A split keeps every other segment as it was, and its halves meet exactly, at the point of the

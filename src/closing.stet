@@ -14,6 +14,9 @@ pub fn close(take curves: List<Curve>) -> List<Curve> {
   claim meet(result[result.size - 1].end(), result[0].start())
   claim closes(result, old curves, bounds.largest_coordinate(old curves))
 
+  // The move makes no new sliver: neighboring points that were at one place still are.
+  claim every i, curve in old curves { stays_together(result[i], curve) }
+
   (start, end) = (curves[0].start(), curves[curves.size - 1].end())
   if end == start { return curves }
 
@@ -24,9 +27,19 @@ pub fn close(take curves: List<Curve>) -> List<Curve> {
   if not is_rounding { return curves + [:line(end, start)] }
 
   // A curve that's a single point moves whole, and takes the end of the one before with it.
+  spec drawn = curves
   for i in reverse 0..curves.size {
+    invariant curves.size == drawn.size and i > 0 and drawn[i - 1].end() == end
+    invariant every kept in 0..i { identical(curves[kept], drawn[kept]) }
+    invariant every moved in i..drawn.size {
+      stays_at(drawn[moved], 0, end)
+        and has_moved(curves[moved], drawn[moved], end, start)
+        and stays_together(curves[moved], drawn[moved])
+    }
+
     is_dot = not curves[i].moves()
     curves[i] = with_end_at(curves[i], start)
+    prove is_dot == stays_at(drawn[i], 0, end)
     if not is_dot { break }
   }
 
@@ -36,6 +49,12 @@ pub fn close(take curves: List<Curve>) -> List<Curve> {
 // Moves a curve's end, and the points just before it that are at the same place. One that was left
 // behind would give the curve's end the direction of the move.
 fn with_end_at(curve: Curve, end: Vector) -> Curve {
+  claim every from: Vector {
+    if curve.end() == from { has_moved(result, curve, from, end) }
+  }
+
+  claim stays_together(result, curve)
+
   start = if curve.moves() { curve.start() } else { end }
   match curve {
     :line(_, _) => :line(start, end)
@@ -59,7 +78,7 @@ pub spec fn closes(closed: [Curve], drawn: [Curve], size: F64) -> Bool {
   if not is_rounding { return identical(closed, drawn + [:line(last, first)]) }
 
   closed.size == drawn.size and every i, curve in drawn {
-    if every later in drawn[i + 1..] { stays_at(later, 0, last) } {
+    if every later in i + 1..drawn.size { stays_at(drawn[later], 0, last) } {
       has_moved(closed[i], curve, last, first)
     } else {
       identical(closed[i], curve)
@@ -80,6 +99,14 @@ spec fn has_moved(moved: Curve, curve: Curve, from: Vector, to: Vector) -> Bool 
 spec fn stays_at(curve: Curve, first_index: Int, place: Vector) -> Bool {
   every index in 0..4 {
     if index >= first_index { control(curve, index) == place }
+  }
+}
+
+spec fn stays_together(moved: Curve, curve: Curve) -> Bool {
+  every index in 0..3 {
+    if control(curve, index) == control(curve, index + 1) {
+      meet(control(moved, index), control(moved, index + 1))
+    }
   }
 }
 
