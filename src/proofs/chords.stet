@@ -55,7 +55,7 @@ pub proof fn feet_exist(piece: Curve, tolerance: F64, size: F64) {
     // A line's inner control points are its start, on every axis.
     start_is_its_own_foot(a.x, b.x)
     start_is_its_own_foot(a.y, b.y)
-    start_is_its_own_foot(a.z, b.z)
+    start_is_its_own_foot(a.z, b.z)  // The same holds in depth.
     no_lift_is_within(
       lift(piece, a, 0.0, 0),
       lift(piece, a, 0.0, 1),

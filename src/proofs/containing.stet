@@ -81,6 +81,7 @@ proof fn extremes_are_passed_by_a_hair(curve: Curve, axis: Axis, t: Fraction, si
   spec value = coordinate(curve, axis, t)
   claim least.abs() <= 1e22 and most.abs() <= 1e22 and is_inside(value, least, most, size)
 
+  // Each extreme is one of the curve's computed points, which are all in range.
   prove is_computed(least, curve, axis) and is_computed(most, curve, axis)
   prove every u: Fraction { curve.point_at(u).component(axis).abs() <= 1e22 } by {
     turn_contains(curve, axis, t, u, size)

@@ -331,7 +331,7 @@ proof fn halves_exist(job: Job, part: Part) {
   // The halves are hardly any larger, on each axis.
   halving.halves_fit(part.piece, 0, size, larger)
   halving.halves_fit(part.piece, 1, size, larger)
-  halving.halves_fit(part.piece, 2, size, larger)
+  halving.halves_fit(part.piece, 2, size, larger)  // The same holds in depth.
   run = job.corners[part.from + 1..part.to + 1]
   prove every count in 1..run.size {
     if outlines(run[..count], first, job.tolerance, part.left - 1)
@@ -366,8 +366,8 @@ proof fn a_half_tracks(piece: Curve, u: Fraction, whole: Curve, t: Fraction, siz
   prove every v: Fraction {
     if v.is_near(2.0 * u - 1.0, 1e-15) { stands_for(second, v, whole, t, further) }
   } by {
-    parameters_match(u, v)
-    halves_stand_for(piece, v, whole, t, size, left)
+    parameters_match(u, v)                            // v on the second half is u on the piece.
+    halves_stand_for(piece, v, whole, t, size, left)  // So it stands for the same point.
   }
 }
 

@@ -285,8 +285,8 @@ proof fn area_scales(a: F64, b: F64, c: F64, t: Fraction, scale: F64) {
 
   // Dividing and multiplying back leaves only a tiny remainder of each coefficient.
   divides(a, scale)
-  divides(b, scale)
-  divides(c, scale)
+  divides(b, scale)  // So too for b.
+  divides(c, scale)  // And for c.
   area_is_linear(a, b, c, p.a, p.b, p.c, t, scale)
   (x, y, z) = (a - p.a * scale, b - p.b * scale, c - p.c * scale)
   area_is_tiny(x, y, z, t, scale)
