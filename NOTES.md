@@ -4,6 +4,9 @@
 - **Should a ruler's slack at joints grow with the laps?** We keep it the same on every lap. But after
   about 50 laps, the distance's own rounding can be more than that slack, so a split that's aimed at
   a corner on lap 1,000 can miss it by 1e-13 of the length, and leave a piece that long.
+- **May dashes on a closed curve move, within the accuracy, for the sake of later laps?** We take it
+  that they may. Rule 5 has such a path measured more finely, and its length, samples and dashes all
+  come from that one measurement. With two, a multiple of `ruler.length()` would miss the start.
 
 ## Rules that must always hold
 1. A flattened outline never strays from the true curve by more than my tolerance, apart from

@@ -64,8 +64,8 @@ one, with t from 0 to 1. bezier.stet describes each call in full.
 - The work is done in F64. If your points are F32 or whole numbers, their own rounding comes on top,
   and a tolerance that's finer than they are isn't refused.
 - On a closed path, a ruler's accuracy holds for 1,000 laps in either direction, if it's at least
-  1,000 times the finest. A finer one holds for as many laps as it is times the finest. Each further
-  lap adds the error in the length.
+  1,000 times the finest. A finer one holds for at least one lap. Each further lap adds the error in
+  the length.
 - If a closed path's last point misses its start by no more than 1e-14 of its largest coordinate, on
   every axis, it's moved onto the start, and no line is added. Points just before it that are at
   exactly the same place move with it, control points included. Every other point is kept exactly.
@@ -78,7 +78,8 @@ one, with t from 0 to 1. bezier.stet describes each call in full.
 - Dashing fails with `:too_many_dashes(limit)`, a case of `BadPattern`, if you'd get more than the
   limit. That's 1,000,000 unless you give another, and a dash takes about 400 bytes. Dashes that are
   joined count once. The time that dashing takes goes with the number of dashes that you get, or with
-  the limit if it refuses, and not with how often the pattern repeats.
+  the limit if it refuses, and not with how often the pattern repeats. The pattern itself is always
+  read in full.
 - Nothing but memory limits how many samples you can ask for.
 
 ## What's proved
@@ -139,7 +140,7 @@ accepted, and that a ruler's table covers its path.
 - Beyond the proofs' range, from about 1e-96 to 1e100, those four give exactly the answers that they
   give at an ordinary size, scaled.
 - Later laps are compared with the model too, and with known lengths at 1,000 times the finest
-  accuracy. So that they hold, a closed path is measured 1,000 times more finely than you ask.
+  accuracy. So that they hold, a closed path is measured up to 1,000 times more finely than you ask.
 - That a ruler moves a distance onto a joint is tested from just inside and just outside its slack.
 - Nothing is proved about time. Patterns that repeat 1e12 times are tested, and so are lookups on
   tracks that stand still for long. test/largest.stet runs a path of a million segments, where each
