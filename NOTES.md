@@ -1,12 +1,9 @@
 # Notes
 
 ## Open questions about the spec
-- **Should a ruler's slack at joints grow with the laps?** We keep it the same on every lap. But after
-  about 50 laps, the distance's own rounding can be more than that slack, so a split that's aimed at
-  a corner on lap 1,000 can miss it by 1e-13 of the length, and leave a piece that long.
-- **May dashes on a closed curve move, within the accuracy, for the sake of later laps?** We take it
-  that they may. Rule 5 has such a path measured more finely, and its length, samples and dashes all
-  come from that one measurement. With two, a multiple of `ruler.length()` would miss the start.
+- **Is a closed gentle curve's "one plain outline" allowed to be two polygons?** We take it that it
+  is: the outer edge, and the inner one, which runs clockwise. One polygon would have to touch itself
+  along a seam. So rule 12 is about a stroke's polygons together, and not about each by itself.
 
 ## Rules that must always hold
 1. A flattened outline never strays from the true curve by more than my tolerance, apart from
@@ -22,9 +19,19 @@
 6. Dashes lie on the path, in order, where my pattern puts them, with no stubs or slivers from
    rounding.
 7. Looking up a point, a direction or a distance along a path doesn't take time for the rest of it.
-8. Closing a path, or splitting it at a distance, never leaves me a piece that's only rounding.
+8. Closing a path, or splitting it at a distance, never leaves me a piece that's only rounding. The
+   slack for that is the same on every lap, so it only covers a distance's rounding for about 50.
 9. Dashing gives me every dash or refuses. It never gives more than my limit, and never refuses for
    the limit when they fit. A refusal costs no more time or memory than the limit's worth of dashes.
+10. Apart from rounding, all of a stroke's fill is within my tolerance of the true stroke, and all of
+    the true stroke is within it of the fill, even at cusps and in tight bends.
+11. With round caps and joins, a stroke has no cracks or pinholes: every point that's nearer to the
+    path than half the width, less the tolerance, is covered.
+12. No winding number of a stroke is negative, apart from rounding, so strokes that I fill together
+    never cut holes in each other.
+13. Stroking gives me every point or refuses. It never gives more than my limit, and never refuses
+    for the limit when they fit, or when there's another fault. A refusal costs no more than making
+    that many points and the dashes would.
 
 ## Other rules that a user would notice
 - The end of one segment and the start of the next are the same place. A cut there leaves no stub,
@@ -45,3 +52,12 @@
 - A path of no length has one dash, a dot, unless it starts in a gap.
 - A dash's ends also carry the offset's own rounding, about 1e-16 of it, which only shows if it's
   vastly longer than the path.
+- A closed path's length, samples and dashes all come from one measurement, the one for 1,000 laps.
+- A stroke's faults are reported in this order: width, miter limit, z, tolerance, pattern, points.
+  They're all reported for a width of 0 too. Control points count as points for z.
+- A dashed stroke is refused for the whole path's z and size, and not just for those of its dashes.
+- A dot of a dash pattern that's at a joint faces the way that `ruler.direction_at` gives for that
+  joint. On a path of no length, its square is along the axes.
+- A curve that stops and goes on the same way has no cusp, and nor has a dash that ends at one.
+- A stroke ignores a swing of the pen that only comes from a control point being off by rounding,
+  which is about 1e-14 of the curve's coordinates, and never more than a millionth of its size.
