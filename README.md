@@ -72,6 +72,9 @@ one, with t from 0 to 1. bezier.stet describes each call in full.
 - A ruler's distance that misses a joint or an end by no more than 1e-14 of the path's length, or of
   its largest coordinate if that's more, counts as the nearest one's exact distance. So a split there
   leaves no stub, and travel has a jump that small.
+- That slack is the same on every lap, and after about 50 laps a distance's own rounding can be more.
+  So a split that's aimed at a corner on lap 1,000 can miss it by about 1e-13 of the length, and leave
+  a piece that long. To cut at a corner, give its distance on the first lap.
 - A coordinate fails with `BadCoordinate` unless it's between -1e100 and 1e100.
 - Where a curve bulges out to a side of its bounds, that side is rounded outward by about 1e-14 of
   the coordinates, so the arch above has a top a hair over 75.
