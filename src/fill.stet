@@ -1,0 +1,31 @@
+// The polygons that a stroke hands back, which are counted against the caller's limit.
+import vectors { Vec2 }
+
+// A stroke is worked out in x and y, and gets its z last.
+pub type Vector2 = Vec2<F64>
+
+pub data TooManyPoints { limit: Size }
+
+TooManyPoints is Shown {
+  fn text(self) -> Text {
+    "this stroke would have more points than the limit of {@limit}"
+  }
+}
+
+pub type Fill { pub readonly polygons: List<List<Vector2>>, pub readonly limit: Size, room: Size }
+
+pub fn Fill.new(limit: Size) -> Fill { Fill { polygons: [], limit, room: limit } }
+
+// Lets work stop early, once it's sure to add at least this many points.
+pub fn Fill.check_room(self, points: Int) fails TooManyPoints {
+  if points > @room { fail TooManyPoints { limit: @limit } }
+}
+
+// Adds the polygon with these corners, and closes it by repeating the first.
+pub fn Fill.add(edit self, take corners: List<Vector2>) fails TooManyPoints {
+  first = corners.first() else panic("a polygon has corners")
+  @check_room(corners.size + 1)
+  corners.push(first)
+  @room -= corners.size
+  @polygons.push(corners)
+}

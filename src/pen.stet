@@ -1,0 +1,54 @@
+// What a stroke is drawn with, and which strokes are refused.
+import ./bounds
+import ./chain { Chain }
+import ./curve { Curve }
+import ./precision { TooFine }
+
+pub type Cap = butt | round | square
+pub type Join = miter | round | bevel
+
+// Why a stroke was refused. :not_level is for a path whose points don't all have the same z.
+pub type BadStroke = bad_width(F64) | bad_miter_limit(F64) | not_level
+
+BadStroke is Shown {
+  fn text(self) -> Text {
+    match self {
+      :bad_width(width) => "a stroke's width has to be from 0 to 1e100, and {width} isn't"
+      :bad_miter_limit(limit) => "a miter limit has to be at least 1, and {limit} isn't"
+      :not_level => "a path can't be stroked unless all of its points have the same z"
+    }
+  }
+}
+
+// The radius is half the width.
+pub data Pen { radius: F64, tolerance: F64, cap: Cap, join: Join, miter_limit: F64 }
+
+// Rounding in a direction moves a miter's tip by the square of its length.
+const max_miter_limit = 1000.0
+
+pub fn Pen.for_chain(
+  chain: Chain,
+  width: F64,
+  tolerance: F64,
+  cap: Cap,
+  join: Join,
+  miter_limit: F64,
+) -> Pen fails BadStroke | TooFine {
+  if not (0.0 <= width <= precision.max_coordinate) { fail BadStroke.bad_width(width) }
+  if not (miter_limit >= 1.0) { fail BadStroke.bad_miter_limit(miter_limit) }
+  if not chain.curves.all(curve => is_level(curve, chain.start().z)) { fail BadStroke.not_level }
+
+  // Multiplying by 1e-9 would round up, and refuse a tolerance of 3e-9 for a width of 3.
+  finest = max(precision.finest(bounds.largest_coordinate(chain.curves)), width / 1e9)
+  if not (tolerance >= finest) { fail TooFine { requested: tolerance, finest } }
+
+  Pen { radius: width / 2.0, tolerance, cap, join, miter_limit: min(miter_limit, max_miter_limit) }
+}
+
+fn is_level(curve: Curve, z: F64) -> Bool {
+  match curve {
+    :line(a, b) => a.z == z and b.z == z
+    :quadratic(a, b, c) => a.z == z and b.z == z and c.z == z
+    :cubic(a, b, c, d) => a.z == z and b.z == z and c.z == z and d.z == z
+  }
+}
