@@ -1,4 +1,4 @@
-// What a stroke is drawn with, and which strokes are refused.
+// What a stroke is drawn with, which strokes are refused, and how the tolerance is shared out.
 import ./bounds
 import ./chain { Chain }
 import ./curve { Curve }
@@ -52,3 +52,13 @@ fn is_level(curve: Curve, z: F64) -> Bool {
     :cubic(a, b, c, d) => a.z == z and b.z == z and c.z == z and d.z == z
   }
 }
+
+// The tolerance as a share of the radius. It's kept small even for a thin pen, so that its caps and
+// corners keep their shape.
+fn Pen.coarseness(self) -> F64 { min(@tolerance / @radius, 1.0 / 3.0) }
+
+// An edge may use this much of the tolerance. The rest is left for joints and for rounding.
+const edge_share = 0.75
+
+// The widest angle that one edge of an arc may span. It sags by under radius * angle² / 8.
+pub fn Pen.arc_step(self) -> F64 { (8.0 * edge_share * @coarseness()).sqrt() }

@@ -1,0 +1,153 @@
+// Turns the stations that a pen passes through into polygons.
+//
+// The fill is a sum of pieces that each run counterclockwise: what each half of the pen sweeps from
+// one station to the next, a wedge on the outside of each corner, and the caps. Edges that two
+// pieces share cancel, and the polygons are what's left. So a winding number is the number of
+// pieces over a point, which is never negative, and there's no seam for rounding to open.
+import math { pi, tau }
+import vectors { vec2 }
+import ./fill { Fill, TooManyPoints, Vector2 }
+import ./pen { Join, Pen }
+
+// A place where the pen stands square to the path. Its two directions have a length of 1. If they
+// differ it's a corner, and has the join.
+pub data Station { at: Vector2, arriving: Vector2, leaving: Vector2, join: Join }
+
+fn Station.is_corner(self) -> Bool { @arriving != @leaving }
+
+// Adds an open stroke, which goes up its right side and back down its left.
+pub fn add_open(edit fill: Fill, take stations: List<Station>, pen: Pen) fails TooManyPoints {
+  var corners = List<Vector2>()
+  for _ in 0..2 {
+    add_right_side(edit corners, edit fill, stations, pen)
+    end = stations.last() else panic("a stroke has stations")
+    add_cap(edit corners, fill, end.at, end.leaving, pen)
+    turn_back(edit stations)
+  }
+
+  fill.add(corners)
+}
+
+// Adds a closed stroke, which has a polygon for each side. Its last station leads on to its first.
+pub fn add_closed(edit fill: Fill, take stations: List<Station>, pen: Pen) fails TooManyPoints {
+  for _ in 0..2 {
+    var corners = List<Vector2>()
+    add_right_side(edit corners, edit fill, stations, pen)
+    fill.add(corners)
+    turn_back(edit stations)
+  }
+}
+
+// Adds the stroke of a path of no length, which is only its two caps.
+pub fn add_dot(edit fill: Fill, at: Vector2, direction: Vector2, pen: Pen) fails TooManyPoints {
+  match pen.cap {
+    :butt => {}
+    :round => add_disc(edit fill, at, pen)
+    :square => {
+      (ahead, right) = (direction * pen.radius, right_of(direction) * pen.radius)
+      fill.add([at + right - ahead, at + right + ahead, at - right + ahead, at - right - ahead])
+    }
+  }
+}
+
+pub fn add_disc(edit fill: Fill, center: Vector2, pen: Pen) fails TooManyPoints {
+  var corners: List<Vector2> = [center + vec2(pen.radius, 0.0)]
+  add_arc(edit corners, fill, center, vec2(1.0, 0.0), tau, pen)
+  fill.add(corners)
+}
+
+// The left side of a path is the right side of the way back.
+fn turn_back(edit stations: List<Station>) {
+  stations.reverse()
+  for edit station in stations {
+    station = Station { ..station, arriving: -station.leaving, leaving: -station.arriving }
+  }
+}
+
+fn right_of(direction: Vector2) -> Vector2 { -direction.perpendicular() }
+
+// Where the pen's right end is.
+fn tip(at: Vector2, direction: Vector2, pen: Pen) -> Vector2 {
+  at + right_of(direction) * pen.radius
+}
+
+fn add_right_side(edit corners: List<Vector2>, edit fill: Fill, stations: [Station], pen: Pen)
+    fails TooManyPoints {
+  for station in stations {
+    if not station.is_corner() {
+      corners.push(tip(station.at, station.leaving, pen))
+    } else if station.arriving.cross(station.leaving) >= 0.0 {
+      add_join(edit corners, fill, station, pen)
+    } else {
+      // The two pieces overlap here. Going by way of the path keeps all of both, however short.
+      corners.push(tip(station.at, station.arriving, pen))
+      corners.push(station.at)
+      corners.push(tip(station.at, station.leaving, pen))
+    }
+
+    fill.check_room(corners.size)
+  }
+}
+
+// Goes round the outside of a turn to the left.
+fn add_join(edit corners: List<Vector2>, fill: Fill, corner: Station, pen: Pen)
+    fails TooManyPoints {
+  Station { at, arriving, leaving, join } = corner
+  corners.push(tip(at, arriving, pen))
+  match join {
+    :bevel => {}
+    :miter => {
+      // The tip is 2 / |arriving + leaving| radii from the joint.
+      if (arriving + leaving).length() * pen.miter_limit >= 2.0 { corners.push(miter(corner, pen)) }
+    }
+    :round => {
+      // A cross product of -0 would make a half turn go the wrong way.
+      angle = arriving.cross(leaving).abs().atan2(arriving.dot(leaving))
+      add_arc(edit corners, fill, at, right_of(arriving), angle, pen)
+    }
+  }
+
+  corners.push(tip(at, leaving, pen))
+}
+
+// Where the right edges meet, if they run straight on.
+fn miter(corner: Station, pen: Pen) -> Vector2 {
+  sum = corner.arriving + corner.leaving
+  tip(corner.at, sum * (2.0 / sum.length_squared()), pen)
+}
+
+// Adds the corners that lie between the pen's right end and its left.
+fn add_cap(edit corners: List<Vector2>, fill: Fill, at: Vector2, direction: Vector2, pen: Pen)
+    fails TooManyPoints {
+  match pen.cap {
+    :butt => {}
+    :round => add_arc(edit corners, fill, at, right_of(direction), pi, pen)
+    :square => {
+      ahead = at + direction * pen.radius
+      corners.push(tip(ahead, direction, pen))
+      corners.push(tip(ahead, -direction, pen))
+    }
+  }
+}
+
+// Adds the corners of a counterclockwise arc, apart from its two ends.
+fn add_arc(
+  edit corners: List<Vector2>,
+  fill: Fill,
+  center: Vector2,
+  first_spoke: Vector2,
+  angle: F64,
+  pen: Pen,
+) fails TooManyPoints {
+  edges = (angle / pen.arc_step()).ceil().to_int(0, 1_000_000)
+    else panic("a whole turn has about 60,000 edges at the finest tolerance")
+  fill.check_room(corners.size + edges - 1)
+
+  step = angle / F64(edges)
+  turn = vec2(step.cos(), step.sin())
+  var spoke = first_spoke
+  for _ in 1..edges {
+    spoke = spoke.rotate(turn)
+    corners.push(center + spoke * pen.radius)
+  }
+}

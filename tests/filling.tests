@@ -1,0 +1,40 @@
+// What a renderer makes of a stroke's polygons. It knows nothing of the package.
+import math
+import vectors { Vec2 }
+
+type Point = Vec2<F64>
+
+pub fn winding(polygons: [List<Point>], point: Point) -> Int {
+  var total = 0
+  for polygon in polygons {
+    for i in 1..polygon.size {
+      (a, b) = (polygon[i - 1], polygon[i])
+      if a.y <= point.y < b.y and side(a, b, point) > 0.0 { total += 1 }
+      if b.y <= point.y < a.y and side(a, b, point) < 0.0 { total -= 1 }
+    }
+  }
+
+  total
+}
+
+// It's positive if the point is to the left of the line from a to b. Its sign is exact, so that a
+// crack shows even if it's only as wide as rounding.
+fn side(a: Point, b: Point, point: Point) -> F64 {
+  (first, second) = ((b.x - a.x) * (point.y - a.y), (b.y - a.y) * (point.x - a.x))
+  if not first.is_near(second, 1e-15 * first.abs()) { return first - second }
+  math.exact_dot([a.x, -a.y, b.x, -b.y, point.x, -point.y], [b.y, b.x, point.y, point.x, a.y, a.x])
+}
+
+pub fn covers(polygons: [List<Point>], point: Point) -> Bool { winding(polygons, point) != 0 }
+
+pub fn point_count(polygons: [List<Point>]) -> Int { polygons.sum(polygon => polygon.size) }
+
+// The area of the fill, with each part counted by its winding number.
+pub fn area(polygons: [List<Point>]) -> F64 {
+  var total = 0.0
+  for polygon in polygons {
+    for i in 1..polygon.size { total += polygon[i - 1].cross(polygon[i]) / 2.0 }
+  }
+
+  total
+}
