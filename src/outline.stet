@@ -8,6 +8,7 @@ import math { pi, tau }
 import vectors { vec2 }
 import ./fill { Fill, TooManyPoints, Vector2 }
 import ./pen { Join, Pen }
+import ./precision
 
 // A place where the pen stands square to the path. Its two directions have a length of 1. If they
 // differ it's a corner, and has the join.
@@ -19,7 +20,7 @@ fn Station.is_corner(self) -> Bool { @arriving != @leaving }
 pub fn add_open(edit fill: Fill, take stations: List<Station>, pen: Pen) fails TooManyPoints {
   var corners = List<Vector2>()
   for _ in 0..2 {
-    add_right_side(edit corners, edit fill, stations, pen)
+    add_right_side(edit corners, edit fill, stations, is_closed: false, pen)
     end = stations.last() else panic("a stroke has stations")
     add_cap(edit corners, fill, end.at, end.leaving, pen)
     turn_back(edit stations)
@@ -32,7 +33,7 @@ pub fn add_open(edit fill: Fill, take stations: List<Station>, pen: Pen) fails T
 pub fn add_closed(edit fill: Fill, take stations: List<Station>, pen: Pen) fails TooManyPoints {
   for _ in 0..2 {
     var corners = List<Vector2>()
-    add_right_side(edit corners, edit fill, stations, pen)
+    add_right_side(edit corners, edit fill, stations, is_closed: true, pen)
     fill.add(corners)
     turn_back(edit stations)
   }
@@ -71,22 +72,79 @@ fn tip(at: Vector2, direction: Vector2, pen: Pen) -> Vector2 {
   at + right_of(direction) * pen.radius
 }
 
-fn add_right_side(edit corners: List<Vector2>, edit fill: Fill, stations: [Station], pen: Pen)
-    fails TooManyPoints {
-  for station in stations {
+// Adds the edge of all that the pen's right half sweeps going forward. What it sweeps going
+// backward goes into the fill as polygons of its own.
+fn add_right_side(
+  edit corners: List<Vector2>,
+  edit fill: Fill,
+  stations: [Station],
+  is_closed: Bool,
+  pen: Pen,
+) fails TooManyPoints {
+  var swing = Swing {}
+  var was_swinging = is_closed and pivot(stations[stations.size - 1], stations[0], pen) is not none
+  for i, station in stations {
+    (is_first, is_last) = (i == 0 and not is_closed, i + 1 == stations.size and not is_closed)
+    next = stations[(i + 1) % stations.size]
+    next_pivot = if is_last { none } else { pivot(station, next, pen) }
+    will_swing = next_pivot is not none
+
+    // Where the edge leaves out a tip, going there and back would only add a crack for rounding.
     if not station.is_corner() {
-      corners.push(tip(station.at, station.leaving, pen))
+      is_butt = pen.cap == :butt and (is_first or is_last)
+      skips_tip = if is_butt { was_swinging or will_swing } else { was_swinging and will_swing }
+      if not skips_tip { corners.push(tip(station.at, station.leaving, pen)) }
     } else if station.arriving.cross(station.leaving) >= 0.0 {
       add_join(edit corners, fill, station, pen)
     } else {
       // The two pieces overlap here. Going by way of the path keeps all of both, however short.
-      corners.push(tip(station.at, station.arriving, pen))
+      if not was_swinging { corners.push(tip(station.at, station.arriving, pen)) }
       corners.push(station.at)
-      corners.push(tip(station.at, station.leaving, pen))
+      if not will_swing { corners.push(tip(station.at, station.leaving, pen)) }
     }
 
-    fill.check_room(corners.size)
+    if station.is_corner() or not will_swing { swing.finish(edit fill) }
+    if next_pivot is some(point) {
+      if corners.last() != point { corners.push(point) }
+      swing.add(tip(station.at, station.leaving, pen), point, tip(next.at, next.arriving, pen))
+    }
+
+    was_swinging = will_swing
+    fill.check_room(corners.size + swing.size())
   }
+
+  swing.finish(edit fill)
+}
+
+// In a tight bend to the right, the pen's right half at one station crosses itself at the next. It
+// goes forward up to that point, and backward beyond it.
+fn pivot(from: Station, to: Station, pen: Pen) -> Vector2? {
+  (travel, sine) = (to.at - from.at, to.arriving.cross(from.leaving))
+  advance = travel.dot(to.arriving)
+  retreat = pen.radius * sine
+  if retreat <= max(advance, travel.dot(from.leaving)) { return none }
+
+  // If the tip only moves by rounding, there's no telling which way round its swing would run.
+  if retreat <= precision.slack(from.at.max_abs_component() + pen.radius) { return none }
+  from.at + right_of(from.leaving) * (advance / sine)
+}
+
+// A run of triangles that the pen's end sweeps backward, each from a pivot out to two tips.
+type Swing { tips: List<Vector2> = [], pivots: List<Vector2> = [] }
+
+fn Swing.size(self) -> Int { @tips.size + @pivots.size }
+
+fn Swing.add(edit self, first_tip: Vector2, point: Vector2, last_tip: Vector2) {
+  if @tips.is_empty() { @tips.push(first_tip) }
+  @tips.push(last_tip)
+  if @pivots.last() != point { @pivots.push(point) }
+}
+
+fn Swing.finish(edit self, edit fill: Fill) fails TooManyPoints {
+  if @tips.is_empty() { return }
+
+  Swing { tips, pivots } = replace(edit self, Swing {})
+  fill.add(pivots + tips.reversed())
 }
 
 // Goes round the outside of a turn to the left.

@@ -41,14 +41,36 @@ test "a join adds its wedge on the outside, whichever way the path turns" {
   expect winding(polygons, vec2(-0.2, 0.2 * up)) == 2
 }
 
-test "a closed stroke has a polygon for each side" {
-  var fill = Fill.new(10_000)
-  stations = List.filled_by(100, i => {
-    spoke = vec2((tau * F64(i) / 100.0).cos(), (tau * F64(i) / 100.0).sin())
-    smooth(5.0 * spoke.x, 5.0 * spoke.y, spoke.perpendicular())
+// The first of 100 stations round a circle, which runs counterclockwise if `up` is 1.
+fn on_circle(radius: F64, count: Size, up: F64 = 1.0) -> List<Station> {
+  List.filled_by(count, i => {
+    spoke = vec2((tau * F64(i) / 100.0).cos(), (tau * F64(i) / 100.0).sin() * up)
+    smooth(radius * spoke.x, radius * spoke.y, spoke.perpendicular() * up)
   })
+}
 
-  add_closed(edit fill, stations, pen_with(:square))
-  expect fill.polygons.map(polygon => polygon.size) == [101, 101]
-  expect [3.9, 4.1, 5.9, 6.1].map(x => winding(fill.polygons, vec2(x, 0.0))) == [0, 1, 1, 0]
+fn closed(stations: [Station]) -> List<List<Vector2>> {
+  var fill = Fill.new(10_000)
+  add_closed(edit fill, copy stations, pen_with(:square))
+  fill.polygons
+}
+
+test "a closed stroke has a polygon for each side" {
+  polygons = closed(on_circle(5, 100, each(1.0, -1.0)))
+  expect polygons.map(polygon => polygon.size) == [101, 101]
+  expect [3.9, 4.1, 5.9, 6.1].map(x => winding(polygons, vec2(x, 0.0))) == [0, 1, 1, 0]
+}
+
+test "in a tight bend, what the pen's inner end sweeps backward counts as positive" {
+  (radius, up) = (each(0.0, 0.25), each(1.0, -1.0))
+  polygons = open(on_circle(radius, 26, up))
+  expect area(polygons).is_near(pi / 4.0 * ((1.0 + radius).powi(2) + (1.0 - radius).powi(2)), 0.01)
+  expect [(0.5, 0.5), (-0.5, -0.5), (0.5, -0.5), (-0.8, -0.8)].map(
+    ((x, y)) => winding(polygons, vec2(x, y * up))
+  ) == [1, 1, 0, 0]
+}
+
+test "a circle that's smaller than the pen has no hole" {
+  polygons = closed(on_circle(0.25, 100, each(1.0, -1.0)))
+  expect [0.01, 0.7, 0.8, 1.2, 1.3].map(y => winding(polygons, vec2(0.0, y))) == [2, 2, 1, 1, 0]
 }
