@@ -13,11 +13,14 @@ import ./src/chain { Chain }
 import ./src/closing
 import ./src/curve { Curve, Vector }
 import ./src/dashes
+import ./src/fill { Fill }
 import ./src/flattening
 import ./src/nearest
+import ./src/pen { Pen }
 import ./src/precision
 import ./src/proofs/points
 import ./src/proofs/tracing
+import ./src/stroking
 import ./src/textbook
 import ./src/velocity
 
@@ -26,6 +29,10 @@ pub type BadPosition = chain.BadPosition
 pub type BadCoordinate = precision.BadCoordinate
 pub type BadPattern = dashes.BadPattern
 pub type TooFine = precision.TooFine
+pub type Cap = pen.Cap
+pub type Join = pen.Join
+pub type BadStroke = pen.BadStroke
+pub type TooManyPoints = fill.TooManyPoints
 
 // How to read the coordinates of your point type, and how to build a point from them.
 pub type Space<Point: Owned> { read: fn(Point) -> Vector, build: fn(Vector) -> Point }
@@ -318,6 +325,40 @@ pub fn Path.flatten(self, tolerance: F64) -> List<Point> fails TooFine {
   }
 
   flattening.flatten(@chain, tolerance).map(corner => @space.build(corner))
+}
+
+// A fine tolerance or a pattern from a file can ask for billions of points.
+const default_point_limit = 10_000_000
+
+// Returns polygons that fill the path's stroke, to within the tolerance. Each ends with its first
+// point. Fill them together, wherever their winding number isn't zero. It's never negative, taking
+// counterclockwise with y up as positive, so several strokes can be filled together too.
+//
+// The stroke is all that a straight pen sweeps, as long as the width, centered on the path and
+// square to it, with a disc at each cusp. The cap is :butt, :round or :square, and the join is
+// :miter, :round or :bevel, as in SVG. A miter limit over 1,000 counts as 1,000. A path of no
+// length gives just its caps, and a width of 0 gives nothing.
+//
+// A width has to be from 0 to 1e100, a miter limit at least 1, and the path's z the same
+// throughout. A tolerance is refused if `flatten` would refuse it, or if it's less than 1e-9 of the
+// width. If there's no other fault, more points in all than the limit fail with TooManyPoints.
+pub fn Path.stroke(
+  self,
+  width: F64,
+  tolerance: F64,
+  cap: Cap = :butt,
+  join: Join = :miter,
+  miter_limit: F64 = 4.0,
+  point_limit: Size = default_point_limit,
+) -> List<List<Point>> fails BadStroke | TooFine | TooManyPoints {
+  nib = Pen.for_chain(@chain, width, tolerance, cap, join, miter_limit)
+  var filled = Fill.new(point_limit)
+  stroking.add_chain(edit filled, @chain, nib)
+  @space.polygons(filled, @chain.start().z)
+}
+
+fn Space.polygons(self, filled: Fill, z: F64) -> List<List<Point>> {
+  filled.polygons.map(polygon => polygon.map(corner => @build(vec3(corner.x, corner.y, z))))
 }
 
 // A point on a path, where on the path it is, and how far it is from the target.

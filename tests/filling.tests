@@ -38,3 +38,26 @@ pub fn area(polygons: [List<Point>]) -> F64 {
 
   total
 }
+
+// Says whether the fill covers every one of the first points, and none of the second.
+pub fn covers_only(polygons: [List<Point>], inside: [Point], outside: [Point]) -> Bool {
+  inside.all(point => winding(polygons, point) > 0)
+    and outside.all(point => winding(polygons, point) == 0)
+}
+
+// Says whether a polygon neither crosses nor touches itself.
+pub fn is_plain(polygon: [Point]) -> Bool {
+  edges = polygon.size - 1
+  for i in 0..edges {
+    for j in i + 2..min(edges, edges + i - 1) {
+      (a, b, c, d) = (polygon[i], polygon[i + 1], polygon[j], polygon[j + 1])
+      gap = (a.min(b) - c.max(d)).max(c.min(d) - a.max(b))
+      if gap.x > 0.0 or gap.y > 0.0 { continue }
+      if side(a, b, c) * side(a, b, d) <= 0.0 and side(c, d, a) * side(c, d, b) <= 0.0 {
+        return false
+      }
+    }
+  }
+
+  true
+}

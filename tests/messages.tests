@@ -1,4 +1,4 @@
-import ./shapes { arch, at, plane, xy }
+import ./shapes { arch, at, plane, world, xy, xyz }
 
 fn message<T, E: Shown>(call: fn() -> T fails E) -> Text {
   _ = call() catch failure { return "{failure}" }
@@ -17,4 +17,12 @@ test "each refusal says what was wrong" {
   expect message(() => ruler.dash([1, -2])) == "a dash or a gap can't have a length of -2"
   expect message(() => ruler.dash([1, 1], limit: 5))
     == "this pattern would give more dashes than the limit of 5"
+  expect message(() => path.stroke(-1, 0.1))
+    == "a stroke's width has to be from 0 to 1e100, and -1 isn't"
+  expect message(() => path.stroke(1, 0.1, miter_limit: 0.9))
+    == "a miter limit has to be at least 1, and 0.9 isn't"
+  expect message(() => world.path(xyz(0, 0, 0), [:line_to(xyz(1, 0, 1))]).stroke(1, 0.1))
+    == "a path can't be stroked unless all of its points have the same z"
+  expect message(() => path.stroke(1, 0.1, point_limit: 4))
+    == "this stroke would have more points than the limit of 4"
 }

@@ -1,0 +1,86 @@
+// Walks a pen along a chain, and finds the stations that its outline needs.
+import vectors { vec2 }
+import ./chain { Chain }
+import ./curve { Curve }
+import ./fill { Fill, TooManyPoints, Vector2 }
+import ./outline { Station }
+import ./pen { Join, Pen }
+import ./piece { Piece }
+
+pub fn add_chain(edit fill: Fill, chain: Chain, pen: Pen) fails TooManyPoints {
+  if pen.radius == 0.0 { return }
+
+  var route = Route {}
+  for curve in chain.curves { route.follow(curve, 0.0, 1.0, fill, pen) }
+
+  if route.stations.is_empty() {
+    outline.add_dot(edit fill, chain.start().xy(), vec2(1.0, 0.0), pen)
+  } else {
+    route.finish(edit fill, chain.is_closed, pen)
+  }
+}
+
+// Where the pen has been so far.
+type Route { stations: List<Station> = [], cusps: List<Vector2> = [] }
+
+fn Route.follow(edit self, curve: Curve, low: F64, high: F64, fill: Fill, pen: Pen)
+    fails TooManyPoints {
+  for i, each in piece.between_standstills(curve, low, high) {
+    (at, direction) = (each.curve.start().xy(), each.start_direction())
+    if edit @stations.last() is some(last) {
+      // Inside a segment, the pen turns on the spot.
+      if i > 0 and last.arriving.dot(direction) < 0.0 { @cusps.push(at) }
+      last = station(last.at, last.arriving, direction, if i > 0 { :round } else { pen.join }, pen)
+    } else {
+      @stations.push(station(at, direction, direction, pen.join, pen))
+    }
+
+    @sweep(each, fill, pen, piece.max_halvings)
+  }
+}
+
+// A turn that's too slight to show is left for the piece after it to make.
+fn station(at: Vector2, arriving: Vector2, leaving: Vector2, join: Join, pen: Pen) -> Station {
+  is_corner = (leaving - arriving).length() > pen.slightest_turn()
+  Station { at, arriving, leaving: if is_corner { leaving } else { arriving }, join }
+}
+
+// Adds every station but the piece's start, which is already there.
+// allow(deep-input): halvings_left starts at max_halvings.
+fn Route.sweep(edit self, part: Piece, fill: Fill, pen: Pen, halvings_left: Size)
+    fails TooManyPoints {
+  decreases halvings_left
+
+  if part.is_simple(pen.radius, pen.edge_error()) {
+    (at, direction) = (part.curve.end().xy(), part.end_direction())
+    @stations.push(Station { at, arriving: direction, leaving: direction, join: pen.join })
+
+    // Each station gives at least one point on each side.
+    return fill.check_room(2 * @stations.size)
+  }
+
+  if halvings_left == 0 { panic("a tolerance that was accepted can be reached") }
+
+  (first, second) = part.halves()
+  @sweep(first, fill, pen, halvings_left - 1)
+  @sweep(second, fill, pen, halvings_left - 1)
+}
+
+fn Route.finish(take self, edit fill: Fill, is_closed: Bool, pen: Pen) fails TooManyPoints {
+  Route { stations, cusps } = take self
+  if is_closed {
+    outline.add_closed(edit fill, joined_up(stations, pen), pen)
+  } else {
+    outline.add_open(edit fill, stations, pen)
+  }
+
+  for cusp in cusps { outline.add_disc(edit fill, cusp, pen) }
+}
+
+// Makes one station of a closed route's first and last.
+fn joined_up(take stations: List<Station>, pen: Pen) -> List<Station> {
+  last = stations.pop() else panic("a route that moves has two ends")
+  edit first = stations.first() else panic("a route that moves has two ends")
+  first = station(first.at, last.arriving, first.leaving, pen.join, pen)
+  stations
+}

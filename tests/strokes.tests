@@ -1,0 +1,127 @@
+import bezier { BadStroke, Cap, Join, Segment, TooFine, TooManyPoints }
+import ./filling { covers_only, is_plain, point_count }
+import ./shapes { Point2, arch, plane, world, xy, xyz }
+
+fn lines(points: [Point2], is_closed: Bool = false) -> bezier.Path<Point2> {
+  segments = points[1..].map(point => Segment<Point2>.line_to(point))
+  if is_closed { plane.closed_path(points[0], segments) } else { plane.path(points[0], segments) }
+}
+
+fn line() -> bezier.Path<Point2> { lines([xy(0, 0), xy(10, 0)]) }
+
+test "a line's stroke is a rectangle, and caps go on past its ends" {
+  expect line().stroke(2, 0.01) == [[xy(0, -1), xy(10, -1), xy(10, 1), xy(0, 1), xy(0, -1)]]
+  expect covers_only(
+    line().stroke(2, 0.01, :square),
+    [xy(10.9, 0.9), xy(-0.9, -0.9)],
+    [xy(11.1, 0)],
+  )
+  expect covers_only(line().stroke(2, 0.01, :round), [xy(10.6, 0.6)], [xy(10.8, 0.8)])
+}
+
+test "a join fills the outside of a joint, and skips a segment of no length" {
+  path = lines([xy(0, 0), xy(10, 0), xy(10, 0), xy(10, 10)])
+  mitered = each(path.stroke(2, 0.01), path.stroke(2, 0.01, miter_limit: 1.5))
+  beveled = each(path.stroke(2, 0.01, join: :bevel), path.stroke(2, 0.01, miter_limit: 1.4))
+  expect covers_only(mitered, [xy(10.9, -0.9)], [])
+  expect covers_only(path.stroke(2, 0.01, join: :round), [xy(10.6, -0.6)], [xy(10.9, -0.9)])
+  expect covers_only(beveled, [xy(10.4, -0.4)], [xy(10.6, -0.6)])
+}
+
+test "the miter limit is 4 unless it's given, and 1,000 at most" {
+  (limit, ratio, is_kept) = each<(F64?, F64, Bool)>(
+    (none, 3.99, true),
+    (none, 4.01, false),
+    (some(F64.infinity()), 999.0, true),
+    (some(1e6), 1001.0, false),
+  )
+
+  // The miter's tip is this ratio of half the width from the joint.
+  run = (ratio * ratio - 1.0).sqrt()
+  path = lines([xy(-run, 1), xy(0, 0), xy(-run, -1)])
+  polygons = if limit is some(given) {
+    path.stroke(2, 2e-9, miter_limit: given)
+  } else {
+    path.stroke(2, 2e-9)
+  }
+
+  expect polygons[0].any(corner => (corner - xy(ratio, 0)).length() <= 1e-9) == is_kept
+  expect polygons[0].any(corner => corner.x > 1.0) == is_kept
+}
+
+test "a closed path has a join at its start, and a hole only if the pen leaves one" {
+  corners =
+    each([xy(0, 0), xy(10, 0), xy(10, 10), xy(0, 10)], [xy(0, 0), xy(0, 10), xy(10, 10), xy(10, 0)])
+  path = lines(corners, is_closed: true)
+  expect covers_only(path.stroke(2, 0.01), [xy(-0.9, -0.9), xy(5, 0)], [xy(1.1, 1.1), xy(5, 5)])
+  expect covers_only(
+    path.stroke(30, 0.01),
+    [xy(5, 5), xy(-7, 4), xy(-14.9, -14.9), xy(24.9, 24.9)],
+    [xy(25.1, 5)],
+  )
+  expect covers_only(lines(corners[..] + [xy(0, 0)]).stroke(2, 0.01), [], [xy(-0.9, -0.9)])
+}
+
+test "an arch gives one plain outline, whose ends are square to it" {
+  [outline] = arch().stroke(40, 0.25) else panic("one polygon")
+  expect outline.size <= 150 and is_plain(outline)
+  expect covers_only(
+    [outline],
+    [xy(50, 94.5), xy(50, 55.5), xy(19, 0.4), xy(-19, 0.4)],
+    [xy(50, 95.5), xy(50, 54.5), xy(19, -0.4), xy(-19, -0.4)],
+  )
+}
+
+test "a cusp has a disc, whatever the join, but a joint doesn't" {
+  cusp = plane.path(xy(0, 0), [:cubic_to(xy(100, 100), xy(0, 100), xy(100, 0))])
+  polygons = cusp.stroke(20, 0.01, join: each(Join.all))
+  expect covers_only(polygons, [xy(50, 84.9), xy(57, 82)], [xy(50, 85.1)])
+
+  there_and_back = lines([xy(0, 0), xy(10, 0), xy(0, 0)])
+  expect covers_only(there_and_back.stroke(2, 0.01), [xy(9.9, 0.9)], [xy(10.1, 0)])
+  expect covers_only(there_and_back.stroke(2, 0.01, join: :round), [xy(10.9, 0)], [xy(11.1, 0)])
+}
+
+test "in a tight bend, the pen's inner end swings backward" {
+  bend = plane.path(xy(1, 0), [:quadratic_to(xy(1, 1), xy(0, 1))])
+  expect covers_only(
+    bend.stroke(10, 0.01),
+    [xy(4, 4), xy(-2, -2)],
+    [xy(3, -1), xy(-1, 3), xy(-3, -3)],
+  )
+}
+
+test "a path of no length is just its caps" {
+  at = xy(15, 20)
+  dot = each(plane.path(at, []), plane.closed_path(at, [:cubic_to(at, at, at), :line_to(at)]))
+  expect dot.stroke(2, 0.01).is_empty()
+  expect dot.stroke(2, 0.01, :square)
+    == [[xy(14, 19), xy(16, 19), xy(16, 21), xy(14, 21), xy(14, 19)]]
+  expect covers_only(
+    dot.stroke(2, 0.01, :round),
+    [at, xy(15.6, 20.6), xy(14.1, 20)],
+    [xy(15.8, 20.8)],
+  )
+}
+
+test "a width of 0 gives no polygons" {
+  expect each(arch(), plane.path(xy(1, 1), []))
+    .stroke(0, 0.01, each(Cap.all), point_limit: 0)
+    .is_empty()
+}
+
+test "a stroke's faults are refused, and the limit comes last" {
+  expect line().stroke(-1, 0.01, point_limit: 0) fails BadStroke.bad_width(_)
+  expect line().stroke(2, 0.01, miter_limit: 0.9, point_limit: 0) fails BadStroke.bad_miter_limit(_)
+  expect line().stroke(2, 1e-9, point_limit: 0) fails TooFine { finest, .. } and finest == 2e-9
+  expect point_count(line().stroke(2, 0.01, point_limit: 5)) == 5
+  expect line().stroke(2, 0.01, point_limit: 4) fails TooManyPoints { limit: 4 }
+}
+
+test "a stroke keeps its path's z, which has to be level" {
+  expect world.path(xyz(0, 0, 0), [:line_to(xyz(1, 0, 1))])
+    .stroke(2, 0.01, point_limit: 0) fails BadStroke.not_level
+
+  polygons = world.path(xyz(0, 0, 7), [:line_to(xyz(10, 0, 7))]).stroke(2, 0.01)
+  expect polygons == [line().stroke(2, 0.01)[0].map(corner => xyz(corner.x, corner.y, 7))]
+}
