@@ -96,6 +96,8 @@ fn add_right_side(
       if not skips_tip { corners.push(tip(station.at, station.leaving, pen)) }
     } else if station.arriving.cross(station.leaving) >= 0.0 {
       add_join(edit corners, fill, station, pen)
+    } else if can_trim(stations[(i - 1).floor_mod(stations.size)], station, next, pen) {
+      corners.push(miter(station, pen))
     } else {
       // The two pieces overlap here. Going by way of the path keeps all of both, however short.
       if not was_swinging { corners.push(tip(station.at, station.arriving, pen)) }
@@ -114,6 +116,35 @@ fn add_right_side(
   }
 
   swing.finish(edit fill)
+}
+
+// The cosine of the sharpest turn whose inside is trimmed. Beyond it, rounding moves the miter too
+// far.
+const min_trimmed_alignment = -0.5
+
+// On the inside of a corner, each piece can stop where their edges meet, if the other one covers
+// what that cuts off. It keeps a gentle path's outline from crossing itself.
+fn can_trim(before: Station, corner: Station, after: Station, pen: Pen) -> Bool {
+  Station { arriving, leaving, .. } = corner
+
+  // What's cut off goes no further than this along either piece.
+  reach = 2.0 * pen.radius * (leaving - arriving).length() / (leaving + arriving).length()
+  arriving.dot(leaving) >= min_trimmed_alignment
+    and runs_straight(before, corner, arriving, reach, pen)
+    and runs_straight(corner, after, leaving, reach, pen)
+}
+
+// Says whether a piece's right edge keeps to a direction for this far. It only offers half of its
+// length, since its other end may be trimmed too.
+fn runs_straight(from: Station, to: Station, direction: Vector2, reach: F64, pen: Pen) -> Bool {
+  travel = to.at - from.at
+  edge = travel + right_of(to.arriving - from.leaving) * pen.radius
+  run = min(
+    min(travel.dot(from.leaving), travel.dot(to.arriving)),
+    min(edge.dot(from.leaving), edge.dot(to.arriving)),
+  )
+
+  2.0 * reach < run and edge.cross(direction).abs() * (reach / run) <= pen.trim_error()
 }
 
 // In a tight bend to the right, the pen's right half at one station crosses itself at the next. It

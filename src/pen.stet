@@ -68,3 +68,6 @@ pub fn Pen.edge_error(self) -> F64 { edge_share * @tolerance }
 
 // A joint that turns by no more than this angle needs no join.
 pub fn Pen.slightest_turn(self) -> F64 { @coarseness() / 16.0 }
+
+// How far trimming the inside of a corner may move an edge.
+pub fn Pen.trim_error(self) -> F64 { @coarseness() * @radius / 8.0 }

@@ -1,6 +1,6 @@
 import bezier { BadStroke, Cap, Join, Segment, TooFine, TooManyPoints }
 import ./filling { covers_only, is_plain, point_count }
-import ./shapes { Point2, arch, plane, world, xy, xyz }
+import ./shapes { Point2, arch, at, plane, square, world, xy, xyz }
 
 fn lines(points: [Point2], is_closed: Bool = false) -> bezier.Path<Point2> {
   segments = points[1..].map(point => Segment<Point2>.line_to(point))
@@ -72,6 +72,30 @@ test "an arch gives one plain outline, whose ends are square to it" {
   )
 }
 
+test "a gentle curve gives one plain outline, even if it's drawn in many segments" {
+  (first, second) = arch().split(at(0, 0.3))
+  [:cubic_to(control, other_control, end)] = second.segments() else panic("one cubic")
+  kinked = Segment<Point2>.cubic_to(control + xy(0, 0.3), other_control, end)
+  path = each(
+    plane.path(first.start(), first.segments() + second.segments()),
+    plane.path(first.start(), first.segments() + [kinked]),
+    lines(arch().flatten(0.1)),
+    lines([xy(0, 0), xy(0.1, 0.3), xy(0.2, 0.6), xy(0.7, 2.1)]),
+  )
+
+  expect path.stroke(20, 0.05, each(Cap.all), each(Join.all)) is [outline] and is_plain(outline)
+}
+
+test "a gentle closed path gives an outer edge and an inner one" {
+  ring = plane.closed_path(xy(0, 0), [
+    :cubic_to(xy(0, 100), xy(100, 100), xy(100, 0)),
+    :cubic_to(xy(100, -100), xy(0, -100), xy(0, 0)),
+  ])
+
+  polygons = each(ring, square()).stroke(2, 0.01)
+  expect polygons.size == 2 and polygons.all(polygon => is_plain(polygon))
+}
+
 test "a cusp has a disc, whatever the join, but a joint doesn't" {
   cusp = plane.path(xy(0, 0), [:cubic_to(xy(100, 100), xy(0, 100), xy(100, 0))])
   polygons = cusp.stroke(20, 0.01, join: each(Join.all))
@@ -92,14 +116,17 @@ test "in a tight bend, the pen's inner end swings backward" {
 }
 
 test "a path of no length is just its caps" {
-  at = xy(15, 20)
-  dot = each(plane.path(at, []), plane.closed_path(at, [:cubic_to(at, at, at), :line_to(at)]))
+  spot = xy(15, 20)
+  dot = each(
+    plane.path(spot, []),
+    plane.closed_path(spot, [:cubic_to(spot, spot, spot), :line_to(spot)]),
+  )
   expect dot.stroke(2, 0.01).is_empty()
   expect dot.stroke(2, 0.01, :square)
     == [[xy(14, 19), xy(16, 19), xy(16, 21), xy(14, 21), xy(14, 19)]]
   expect covers_only(
     dot.stroke(2, 0.01, :round),
-    [at, xy(15.6, 20.6), xy(14.1, 20)],
+    [spot, xy(15.6, 20.6), xy(14.1, 20)],
     [xy(15.8, 20.8)],
   )
 }
