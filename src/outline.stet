@@ -82,21 +82,19 @@ fn add_right_side(
   pen: Pen,
 ) fails TooManyPoints {
   var swing = Swing {}
-  var was_swinging = is_closed and pivot(stations[stations.size - 1], stations[0], pen) is not none
+  pivots = pivots_of(stations, is_closed, pen)
   for i, station in stations {
-    (is_first, is_last) = (i == 0 and not is_closed, i + 1 == stations.size and not is_closed)
-    next = stations[(i + 1) % stations.size]
-    next_pivot = if is_last { none } else { pivot(station, next, pen) }
-    will_swing = next_pivot is not none
+    (before, after) = ((i - 1).floor_mod(stations.size), (i + 1) % stations.size)
+    (was_swinging, will_swing) = (pivots[before] is not none, pivots[i] is not none)
 
     // Where the edge leaves out a tip, going there and back would only add a crack for rounding.
     if not station.is_corner() {
-      is_butt = pen.cap == :butt and (is_first or is_last)
+      is_butt = pen.cap == :butt and not is_closed and (i == 0 or after == 0)
       skips_tip = if is_butt { was_swinging or will_swing } else { was_swinging and will_swing }
       if not skips_tip { corners.push(tip(station.at, station.leaving, pen)) }
     } else if station.arriving.cross(station.leaving) >= 0.0 {
       add_join(edit corners, fill, station, pen)
-    } else if can_trim(stations[(i - 1).floor_mod(stations.size)], station, next, pen) {
+    } else if can_trim(stations[before], station, stations[after], pen) {
       corners.push(miter(station, pen))
     } else {
       // The two pieces overlap here. Going by way of the path keeps all of both, however short.
@@ -106,12 +104,12 @@ fn add_right_side(
     }
 
     if station.is_corner() or not will_swing { swing.finish(edit fill) }
-    if next_pivot is some(point) {
+    if pivots[i] is some(point) {
+      next = stations[after]
       if corners.last() != point { corners.push(point) }
       swing.add(tip(station.at, station.leaving, pen), point, tip(next.at, next.arriving, pen))
     }
 
-    was_swinging = will_swing
     fill.check_room(corners.size + swing.size())
   }
 
@@ -148,16 +146,49 @@ fn runs_straight(from: Station, to: Station, direction: Vector2, reach: F64, pen
 }
 
 // In a tight bend to the right, the pen's right half at one station crosses itself at the next. It
-// goes forward up to that point, and backward beyond it.
-fn pivot(from: Station, to: Station, pen: Pen) -> Vector2? {
-  (travel, sine) = (to.at - from.at, to.arriving.cross(from.leaving))
-  advance = travel.dot(to.arriving)
-  retreat = pen.radius * sine
-  if retreat <= max(advance, travel.dot(from.leaving)) { return none }
+// goes forward up to that pivot, and backward beyond it. This has the one after each station.
+//
+// Two pivots that only differed by rounding could make a tiny loop that runs the wrong way, which
+// is a pinhole. So each is found from the one before, and stays there if that's on the next pen
+// too.
+fn pivots_of(stations: [Station], is_closed: Bool, pen: Pen) -> List<Vector2?> {
+  var pivots = List<Vector2?>()
+  for i, from in stations {
+    is_last = i + 1 == stations.size
+    to = stations[if is_last { 0 } else { i + 1 }]
+    if (is_last and not is_closed) or not swings(from, to, pen) {
+      pivots.push(none)
+      continue
+    }
 
-  // If the tip only moves by rounding, there's no telling which way round its swing would run.
-  if retreat <= precision.slack(from.at.max_abs_component() + pen.radius) { return none }
-  from.at + right_of(from.leaving) * (advance / sine)
+    known = if not from.is_corner() and pivots.last() is some(some(last)) { last } else { from.at }
+    if is_on_pen(known, to.at, to.arriving) {
+      pivots.push(known)
+    } else if to.at == from.at {
+      pivots.push(from.at)
+    } else if is_last
+        and pivots.first() is some(some(first))
+        and not to.is_corner()
+        and is_on_pen(first, from.at, from.leaving) {
+      pivots.push(first)
+    } else {
+      aside = (to.at - known).dot(to.arriving) / to.arriving.cross(from.leaving)
+      pivots.push(known + right_of(from.leaving) * aside)
+    }
+  }
+
+  pivots
+}
+
+fn swings(from: Station, to: Station, pen: Pen) -> Bool {
+  (travel, retreat) = (to.at - from.at, pen.radius * to.arriving.cross(from.leaving))
+  retreat > max(max(travel.dot(from.leaving), travel.dot(to.arriving)), 0.0)
+}
+
+// This allows much less than a station has to move, so that a real step isn't taken for rounding.
+fn is_on_pen(point: Vector2, at: Vector2, direction: Vector2) -> Bool {
+  size = point.abs().max(at.abs()).max_abs_component()
+  (point - at).dot(direction).abs() <= precision.slack(size) / 4.0
 }
 
 // A run of triangles that the pen's end sweeps backward, each from a pivot out to two tips.

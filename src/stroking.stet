@@ -6,6 +6,7 @@ import ./fill { Fill, TooManyPoints, Vector2 }
 import ./outline { Station }
 import ./pen { Join, Pen }
 import ./piece { Piece }
+import ./precision
 
 pub fn add_chain(edit fill: Fill, chain: Chain, pen: Pen) fails TooManyPoints {
   if pen.radius == 0.0 { return }
@@ -52,8 +53,8 @@ fn Route.sweep(edit self, part: Piece, fill: Fill, pen: Pen, halvings_left: Size
   decreases halvings_left
 
   if part.is_simple(pen.radius, pen.edge_error()) {
-    (at, direction) = (part.curve.end().xy(), part.end_direction())
-    @stations.push(Station { at, arriving: direction, leaving: direction, join: pen.join })
+    last = @stations.last() else panic("a piece's start is already there")
+    @stations.push(next_station(last, part.curve.end().xy(), part.end_direction(), pen))
 
     // Each station gives at least one point on each side.
     return fill.check_room(2 * @stations.size)
@@ -64,6 +65,17 @@ fn Route.sweep(edit self, part: Piece, fill: Fill, pen: Pen, halvings_left: Size
   (first, second) = part.halves()
   @sweep(first, fill, pen, halvings_left - 1)
   @sweep(second, fill, pen, halvings_left - 1)
+}
+
+// A move or a turn that's about as small as rounding could come out backward. That would give the
+// outline a tiny loop that runs the wrong way, which is a pinhole. So it waits for a later station.
+fn next_station(last: Station, at: Vector2, direction: Vector2, pen: Pen) -> Station {
+  size = at.max_abs_component()
+  least_turn = min(precision.slack(size + pen.radius) / pen.radius, pen.slightest_turn())
+  heading = if (direction - last.leaving).length() > least_turn { direction } else { last.leaving }
+  advance = min((at - last.at).dot(last.leaving), (at - last.at).dot(heading))
+  center = if advance > precision.slack(size) { at } else { last.at }
+  Station { at: center, arriving: heading, leaving: heading, join: pen.join }
 }
 
 fn Route.finish(take self, edit fill: Fill, is_closed: Bool, pen: Pen) fails TooManyPoints {

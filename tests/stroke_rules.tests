@@ -1,0 +1,156 @@
+// Tries the rules that must hold of every stroke, against the model in true_stroke.tests.
+import bezier { Cap, Join, Segment }
+import math { tau }
+import random { Rng }
+import ./filling { winding }
+import ./shapes { Frame, Point2, Point3, Shape, world, xy, xyz }
+import ./true_stroke { Style, TrueStroke, distance_to_edge, turned }
+
+// A stroke's polygons, which are in a frame, beside the true stroke, which is on the frame's grid.
+pub data Trial { polygons: List<List<Point2>>, frame: Frame, truth: TrueStroke, tolerance: F64 }
+
+pub fn flat(polygons: [List<Point3>]) -> List<List<Point2>> {
+  polygons.map(polygon => polygon.map(corner => corner.xy()))
+}
+
+fn Trial.on_grid(self, point: Point2) -> Point2 {
+  point.map(x => (x - @frame.offset) / @frame.unit)
+}
+
+fn Trial.in_frame(self, point: Point2) -> Point2 { point.map(x => x * @frame.unit + @frame.offset) }
+
+fn Trial.is_near_edge(self, point: Point2, distance: F64) -> Bool {
+  for polygon in @polygons {
+    for i in 1..polygon.size {
+      if distance_to_edge(point, polygon[i - 1], polygon[i]) <= distance { return true }
+    }
+  }
+
+  false
+}
+
+// Points on the polygons' edges, as nearly as rounding allows. Small polygons get their turn too.
+fn Trial.some_edge_points(self, edit rng: Rng) -> List<Point2> {
+  var points = List<Point2>()
+  for _ in 0..min(@polygons.size, 1) * 40 {
+    polygon = @polygons[rng.below(@polygons.size)]
+    i = rng.between(1, polygon.size - 1)
+    points.extend([polygon[i], polygon[i - 1] + (polygon[i] - polygon[i - 1]) * rng.float()])
+  }
+
+  points
+}
+
+pub fn Trial.check_tolerance(self, edit rng: Rng) {
+  for point in @truth.some_points(edit rng).map(each => @in_frame(each)) {
+    expect winding(@polygons, point) > 0 or @is_near_edge(point, @tolerance * @frame.unit)
+  }
+
+  for on_edge in @some_edge_points(edit rng) {
+    expect @truth.is_within(@on_grid(on_edge), @tolerance)
+
+    // A sliver that runs the wrong way would be just beside an edge.
+    step = turned(xy(@frame.unit, 0), tau * rng.float()) * 1e-8.pow(rng.float())
+    point = on_edge + step
+    turns = winding(@polygons, point)
+    expect turns >= 0 or @is_near_edge(point, 1e-14 * (@frame.unit + point.max_abs_component()))
+    if turns > 0 { expect @truth.is_within(@on_grid(point), @tolerance) }
+  }
+}
+
+fn Trial.check_for_cracks(self, radius: F64, edit rng: Rng) {
+  depth = radius - @tolerance
+  if depth <= 0.0 { return }
+
+  for point in @truth.some_points_near_path(depth, edit rng) {
+    expect winding(@polygons, @in_frame(point)) > 0
+  }
+
+  // A crack would be between two edges.
+  for point in @some_edge_points(edit rng) {
+    expect winding(@polygons, point) > 0 or not @truth.is_near_path(@on_grid(point), depth)
+  }
+}
+
+// These are in units of a shape's grid.
+pub table Width | units: F64 {
+  hair          | 0.004
+  thin          | 0.3
+  wide          | 3.0
+  vast          | 40.0
+}
+
+pub table Tolerance | units: F64 {
+  coarse            | 0.7
+  fair              | 0.03
+  fine              | 0.001
+}
+
+pub data Settings { width: Width, tolerance: Tolerance, cap: Cap, join: Join, is_limit_low: Bool }
+
+// No corner on the grid ties with either miter limit.
+pub fn Settings.style(self, frame: Frame) -> Style {
+  width = min(@width.units, 0.99e100 / frame.unit)
+  Style { width, cap: @cap, join: @join, miter_limit: if @is_limit_low { 1.37 } else { 47.3 } }
+}
+
+fn check(
+  path: bezier.Path<Point3>,
+  on_grid: bezier.Path<Point3>,
+  frame: Frame,
+  settings: Settings,
+  seed: u64,
+) {
+  var rng = random.new(seed)
+  for each in [settings, Settings { ..settings, cap: :round, join: :round }] {
+    (style, tolerance) = (each.style(frame), each.tolerance.units)
+    Style { width, cap, join, miter_limit } = style
+    polygons = flat(path.stroke(width * frame.unit, tolerance * frame.unit, cap, join, miter_limit))
+    expect polygons.all(polygon => polygon.size >= 4 and polygon.first() == polygon.last())
+
+    trial = Trial { polygons, frame, truth: TrueStroke.of(on_grid, style), tolerance }
+    trial.check_tolerance(edit rng)
+    if cap == :round and join == :round { trial.check_for_cracks(width / 2.0, edit rng) }
+  }
+}
+
+test "a stroke keeps to its tolerance, with no cracks and no negative winding" (
+  shape: Shape,
+  settings: Settings,
+  seed: u64,
+) {
+  level = Shape { ..shape, is_3d: false }
+  check(level.path(), Shape { ..level, frame: :whole }.path(), shape.frame, settings, seed)
+}
+
+type Digits = Int where 1 <= it <= 7
+
+// This makes hairpins of cusps, hooks of ends at rest, and tiny segments of those with no length.
+fn nudged(shape: Shape, digits: Digits, seed: u64) -> bezier.Path<Point3> {
+  var rng = random.new(seed)
+  path = Shape { ..shape, is_3d: false, is_closed: false, frame: :whole }.path()
+  segments: List<Segment<Point3>> = path.segments().map(segment => {
+    by = List.filled_by(3, _ => xyz(rng.float() - 0.5, rng.float() - 0.5, 0) * 0.1.powi(digits))
+    match segment {
+      :line_to(a) => :line_to(a + by[0])
+      :quadratic_to(a, b) => :quadratic_to(a + by[0], b + by[1])
+      :cubic_to(a, b, c) => :cubic_to(a + by[0], b + by[1], c + by[2])
+    }
+  })
+
+  if shape.is_closed {
+    world.closed_path(path.start(), segments)
+  } else {
+    world.path(path.start(), segments)
+  }
+}
+
+test "so does the stroke of a path that only just misses its cusps" (
+  shape: Shape,
+  digits: Digits,
+  settings: Settings,
+  seed: u64,
+) {
+  path = nudged(shape, digits, seed)
+  check(path, path, :whole, settings, seed)
+}
