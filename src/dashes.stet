@@ -165,11 +165,21 @@ fn add_or_join(edit laid: List<Dash>, dash: Dash, is_joined: Bool) {
   }
 }
 
-pub fn cut(measured: Measured, pattern: [F64], offset: F64, limit: Size) -> List<Chain>
+// Where a dash lies on its chain. Only a closed chain with no gap is kept whole.
+pub type Stretch = whole | part(Part)
+
+pub data Part { start: Position, end: Position, passes_start: Bool }
+
+pub fn Stretch.is_on(self, chain: Chain) -> Bool {
+  :part(part) = self else return true
+  chain.has(part.start) and chain.has(part.end) and (chain.is_closed or not part.passes_start)
+}
+
+pub fn place(measured: Measured, pattern: [F64], offset: F64, limit: Size) -> List<Stretch>
     fails BadPattern {
   claim if succeeds { result.size <= limit }
   claim if succeeds {
-    every dash in result { measured.chain.has_part(dash) }
+    every stretch in result { stretch.is_on(measured.chain) }
   }
 
   laid = lay_out(pattern, offset, measured.length, slack_of(measured), limit)
@@ -181,24 +191,43 @@ pub fn cut(measured: Measured, pattern: [F64], offset: F64, limit: Size) -> List
       and first.start == 0.0
       and last.end == measured.length {
     if max(laid.size - 1, 1) > limit { fail :too_many_dashes(limit) }
-    if laid.size == 1 { return [measured.chain] }
+    if laid.size == 1 { return [:whole] }
 
-    var chains = laid[1..laid.size - 1].map(dash => section(measured, dash, passes_start: false))
-    chains.push(section(measured, Dash { start: last.start, end: first.end }, passes_start: true))
-    return chains
+    var stretches = laid[1..laid.size - 1].map(dash => locate(measured, dash, passes_start: false))
+    stretches.push(locate(measured, Dash { start: last.start, end: first.end }, passes_start: true))
+    return stretches
   }
 
   if laid.size > limit { fail :too_many_dashes(limit) }
-  laid.map(dash => section(measured, dash, passes_start: false))
+  laid.map(dash => locate(measured, dash, passes_start: false))
 }
 
-fn section(measured: Measured, dash: Dash, passes_start: Bool) -> Chain {
+fn locate(measured: Measured, dash: Dash, passes_start: Bool) -> Stretch {
   require measured.chain.is_closed or not passes_start
 
-  claim measured.chain.has_part(result)
+  claim result.is_on(measured.chain)
 
   (start, end) = (place_to_cut(measured, dash.start), place_to_cut(measured, dash.end))
-  measured.chain.section(start, end, passes_start)
+  :part(Part { start, end, passes_start })
+}
+
+pub fn cut(measured: Measured, pattern: [F64], offset: F64, limit: Size) -> List<Chain>
+    fails BadPattern {
+  claim if succeeds { result.size <= limit }
+  claim if succeeds {
+    every dash in result { measured.chain.has_part(dash) }
+  }
+
+  place(measured, pattern, offset, limit).map(stretch => section(measured.chain, stretch))
+}
+
+fn section(chain: Chain, stretch: Stretch) -> Chain {
+  require stretch.is_on(chain)
+
+  claim chain.has_part(result)
+
+  :part(part) = stretch else return chain
+  chain.section(part.start, part.end, part.passes_start)
 }
 
 // Moves a cut that only misses a joint by rounding onto that joint. Otherwise a dash could have a
