@@ -481,3 +481,29 @@ pub fn Ruler.dash(
 
   dashes.cut(@measured, pattern, offset, limit).map(each => Path { space: @space, chain: each })
 }
+
+// Strokes the dashes that `dash` gives for this pattern, offset and dash limit, and returns all of
+// their polygons, in order. It's refused whenever that or the whole path's `stroke` would be,
+// except that the point limit is on the dashes' polygons, and comes last.
+//
+// A dot's square faces the way that the path is going there.
+pub fn Ruler.stroke_dashes(
+  self,
+  pattern: [F64],
+  width: F64,
+  tolerance: F64,
+  cap: Cap = :butt,
+  join: Join = :miter,
+  miter_limit: F64 = 4.0,
+  offset: F64 = 0.0,
+  dash_limit: Size = default_dash_limit,
+  point_limit: Size = default_point_limit,
+) -> List<List<Point>> fails BadStroke | TooFine | BadPattern | TooManyPoints {
+  nib = Pen.for_chain(@measured.chain, width, tolerance, cap, join, miter_limit)
+  var filled = Fill.new(point_limit)
+  for stretch in dashes.place(@measured, pattern, offset, dash_limit) {
+    stroking.add_dash(edit filled, @measured, stretch, nib)
+  }
+
+  @space.polygons(filled, @measured.chain.start().z)
+}

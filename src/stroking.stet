@@ -1,12 +1,18 @@
 // Walks a pen along a chain, and finds the stations that its outline needs.
 import vectors { vec2 }
-import ./chain { Chain }
+import ./arc_length { Measured }
+import ./chain { Chain, Position }
 import ./curve { Curve }
+import ./dashes { Part, Stretch }
 import ./fill { Fill, TooManyPoints, Vector2 }
 import ./outline { Station }
 import ./pen { Join, Pen }
 import ./piece { Piece }
 import ./precision
+import ./velocity
+
+// A path of no length has no direction, so its square is along the axes.
+const along_x = vec2(1.0, 0.0)
 
 pub fn add_chain(edit fill: Fill, chain: Chain, pen: Pen) fails TooManyPoints {
   if pen.radius == 0.0 { return }
@@ -15,14 +21,68 @@ pub fn add_chain(edit fill: Fill, chain: Chain, pen: Pen) fails TooManyPoints {
   for curve in chain.curves { route.follow(curve, 0.0, 1.0, fill, pen) }
 
   if route.stations.is_empty() {
-    outline.add_dot(edit fill, chain.start().xy(), vec2(1.0, 0.0), pen)
+    outline.add_dot(edit fill, chain.start().xy(), along_x, pen)
   } else {
     route.finish(edit fill, chain.is_closed, pen)
   }
 }
 
+// A dash is followed along the chain's own curves. Cutting it out first would round its control
+// points, and a short one would lose its direction.
+pub fn add_dash(edit fill: Fill, measured: Measured, stretch: Stretch, pen: Pen)
+    fails TooManyPoints {
+  require stretch.is_on(measured.chain)
+
+  chain = measured.chain
+  :part(Part { start, end, passes_start }) = stretch else return add_chain(edit fill, chain, pen)
+  if pen.radius == 0.0 { return }
+
+  var route = Route {}
+  route.follow_between(
+    chain,
+    start,
+    if passes_start { chain.last_position() } else { end },
+    fill,
+    pen,
+  )
+  if passes_start {
+    route.follow_between(chain, Position { segment: 0, t: 0.0 }, end, fill, pen)
+  }
+
+  if route.stations.is_empty() {
+    outline.add_dot(edit fill, chain.point_at(start).xy(), dot_direction(measured, start), pen)
+  } else {
+    route.finish(edit fill, is_closed: false, pen)
+  }
+}
+
+// At a joint, this is the direction that a ruler gives, whichever side of it rounding put the dot.
+fn dot_direction(measured: Measured, dot: Position) -> Vector2 {
+  require measured.chain.has(dot)
+
+  place = if dot.t == 0.0 { measured.travel(measured.distance_at(dot)) } else { dot }
+  velocity.direction_at(measured.chain, place)?.xy() else along_x
+}
+
 // Where the pen has been so far.
 type Route { stations: List<Station> = [], cusps: List<Vector2> = [] }
+
+fn Route.follow_between(
+  edit self,
+  chain: Chain,
+  start: Position,
+  end: Position,
+  fill: Fill,
+  pen: Pen,
+) fails TooManyPoints {
+  require chain.has(start), chain.has(end)
+
+  for segment in start.segment..end.segment + 1 {
+    low = if segment == start.segment { start.t } else { 0.0 }
+    high = if segment == end.segment { end.t } else { 1.0 }
+    if low < high { @follow(chain.curves[segment], low, high, fill, pen) }
+  }
+}
 
 fn Route.follow(edit self, curve: Curve, low: F64, high: F64, fill: Fill, pen: Pen)
     fails TooManyPoints {

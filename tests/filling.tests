@@ -27,7 +27,7 @@ fn side(a: Point, b: Point, point: Point) -> F64 {
 
 pub fn covers(polygons: [List<Point>], point: Point) -> Bool { winding(polygons, point) != 0 }
 
-pub fn point_count(polygons: [List<Point>]) -> Int { polygons.sum(polygon => polygon.size) }
+pub fn point_count<T>(polygons: [List<T>]) -> Int { polygons.sum(polygon => polygon.size) }
 
 // The area of the fill, with each part counted by its winding number.
 pub fn area(polygons: [List<Point>]) -> F64 {

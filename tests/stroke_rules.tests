@@ -2,8 +2,8 @@
 import bezier { Cap, Join, Segment }
 import math { tau }
 import random { Rng }
-import ./filling { winding }
-import ./shapes { Frame, Point2, Point3, Shape, world, xy, xyz }
+import ./filling { area, winding }
+import ./shapes { Frame, Point2, Point3, Shape, Steps, world, xy, xyz }
 import ./true_stroke { Style, TrueStroke, distance_to_edge, turned }
 
 // A stroke's polygons, which are in a frame, beside the true stroke, which is on the frame's grid.
@@ -153,4 +153,53 @@ test "so does the stroke of a path that only just misses its cusps" (
 ) {
   path = nudged(shape, digits, seed)
   check(path, path, :whole, settings, seed)
+}
+
+// Two dots that are joined can be apart by rounding, and then butt caps give a polygon with no
+// area.
+fn with_area(polygons: [List<Point3>]) -> List<List<Point2>> {
+  flat(polygons).filter(polygon => area([polygon]).abs() > 1e-12)
+}
+
+type Pattern = List<Steps> where 1 <= it.size <= 4
+
+test "so does each dash's stroke, and they come in order" (
+  shape: Shape,
+  pattern: Pattern,
+  offset: i8,
+  settings: Settings,
+  seed: u64,
+) {
+  if pattern.sum() == 0 { return }
+
+  // These lengths never end a dash just at a cusp, where rounding would say whether it has a disc.
+  var rng = random.new(seed)
+  ruler = Shape { ..shape, is_3d: false, frame: :whole }.path().ruler(1e-9)
+  step = max(ruler.length(), 1.0) / 7.3719
+  (lengths, start) = (pattern.map(steps => F64(steps) * step), F64(offset) * step)
+  (style, tolerance) = (settings.style(:whole), settings.tolerance.units)
+  Style { width, cap, join, miter_limit } = style
+  polygons =
+    with_area(ruler.stroke_dashes(lengths, width, tolerance, cap, join, miter_limit, start))
+
+  var done = 0
+  for dash in ruler.dash(lengths, start) {
+    // A dot's direction isn't in its path.
+    if dash.length(1e-9) < 1e-12 {
+      if cap != :butt {
+        expect polygons[done].all(corner => (corner - dash.start().xy()).length() <= 0.71 * width)
+        expect winding(polygons[done..=done], dash.start().xy()) == 1
+        done += 1
+      }
+
+      continue
+    }
+
+    count = with_area(dash.stroke(width, tolerance, cap, join, miter_limit)).size
+    (own, truth) = (copy polygons[done..done + count], TrueStroke.of(dash, style))
+    Trial { polygons: own, frame: :whole, truth, tolerance }.check_tolerance(edit rng)
+    done += count
+  }
+
+  expect done == polygons.size
 }

@@ -63,7 +63,10 @@ fn Sweep.pen_at(self, t: F64) -> Pen {
 const finest_t = 1e-12
 
 fn TrueStroke.add_sweep(edit self, controls: [Point3]) {
-  var sweep = Sweep { controls: copy controls, velocity: model.derivative(controls), pens: [] }
+  // The velocity is scaled, so that a short curve isn't taken for a standstill.
+  size = controls.sum(control => model.distance(control, controls[0]))
+  velocity = model.derivative(controls).map(each => each * (1.0 / size))
+  var sweep = Sweep { controls: copy controls, velocity, pens: [] }
   var ahead = List.filled_by(17, i => F64(16 - i) / 16.0)
   while ahead.pop() is some(t) {
     pen = sweep.pen_at(t)
