@@ -351,13 +351,25 @@ pub fn Path.stroke(
   miter_limit: F64 = 4.0,
   point_limit: Size = default_point_limit,
 ) -> List<List<Point>> fails BadStroke | TooFine | TooManyPoints {
+  claim (succeeds or fails TooManyPoints) == pen.can_stroke(@chain, width, tolerance, miter_limit)
+  claim if succeeds { are_polygons(result, point_limit) }
+
   nib = Pen.for_chain(@chain, width, tolerance, cap, join, miter_limit)
   var filled = Fill.new(point_limit)
   stroking.add_chain(edit filled, @chain, nib)
   @space.polygons(filled, @chain.start().z)
 }
 
+// Each ends with its first point, and together they have no more points than the limit.
+spec fn are_polygons<Point: Owned>(polygons: [List<Point>], limit: Size) -> Bool {
+  polygons.sum(polygon => polygon.size) <= limit and every polygon in polygons {
+    polygon.size > 1 and identical(polygon[0], polygon[polygon.size - 1])
+  }
+}
+
 fn Space.polygons(self, filled: Fill, z: F64) -> List<List<Point>> {
+  claim are_polygons(result, filled.limit)
+
   filled.polygons.map(polygon => polygon.map(corner => @build(vec3(corner.x, corner.y, z))))
 }
 
@@ -499,6 +511,10 @@ pub fn Ruler.stroke_dashes(
   dash_limit: Size = default_dash_limit,
   point_limit: Size = default_point_limit,
 ) -> List<List<Point>> fails BadStroke | TooFine | BadPattern | TooManyPoints {
+  claim (fails BadStroke or fails TooFine)
+    != pen.can_stroke(@measured.chain, width, tolerance, miter_limit)
+  claim if succeeds { are_polygons(result, point_limit) }
+
   nib = Pen.for_chain(@measured.chain, width, tolerance, cap, join, miter_limit)
   var filled = Fill.new(point_limit)
   for stretch in dashes.place(@measured, pattern, offset, dash_limit) {

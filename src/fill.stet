@@ -13,6 +13,10 @@ TooManyPoints is Shown {
 }
 
 pub type Fill { pub readonly polygons: List<List<Vector2>>, pub readonly limit: Size, room: Size }
+  claim @polygons.sum(polygon => polygon.size) + @room == @limit
+  claim every polygon in @polygons {
+    polygon.size > 1 and identical(polygon[0], polygon[polygon.size - 1])
+  }
 
 pub fn Fill.new(limit: Size) -> Fill { Fill { polygons: [], limit, room: limit } }
 

@@ -34,6 +34,8 @@ pub fn Pen.for_chain(
   join: Join,
   miter_limit: F64,
 ) -> Pen fails BadStroke | TooFine {
+  claim succeeds == can_stroke(chain, width, tolerance, miter_limit)
+
   if not (0.0 <= width <= precision.max_coordinate) { fail BadStroke.bad_width(width) }
   if not (miter_limit >= 1.0) { fail BadStroke.bad_miter_limit(miter_limit) }
   if not chain.curves.all(curve => is_level(curve, chain.start().z)) { fail BadStroke.not_level }
@@ -43,6 +45,16 @@ pub fn Pen.for_chain(
   if not (tolerance >= finest) { fail TooFine { requested: tolerance, finest } }
 
   Pen { radius: width / 2.0, tolerance, cap, join, miter_limit: min(miter_limit, max_miter_limit) }
+}
+
+// Nothing is wrong with a stroke, though it may have too many points.
+pub spec fn can_stroke(chain: Chain, width: F64, tolerance: F64, miter_limit: F64) -> Bool {
+  0.0 <= width <= 1e100
+    and miter_limit >= 1.0
+    and (every curve in chain.curves { is_level(curve, chain.start().z) })
+    and tolerance >= bounds.largest_coordinate(chain.curves) * 1e-12
+    and tolerance >= 1e-100
+    and tolerance >= width / 1e9
 }
 
 fn is_level(curve: Curve, z: F64) -> Bool {
