@@ -67,6 +67,30 @@ fn check_long_path(size: Size) {
   })
 
   check("dash with no gap", () => ruler.dash([1e-11, 0]) is [whole] and whole.is_closed())
+  check("stroke", () => {
+    [outer, inner] = path.stroke(1, 1e-9) else return false
+    is_circle(outer, 1.5) and is_circle(inner, 0.5)
+  })
+
+  check("stroke with a pen that swings", () => {
+    path.stroke(4, 4e-9).count(polygon => polygon.any(corner => corner.length() > 2.9)) == 1
+  })
+
+  check("stroke dashes", () => {
+    ruler.stroke_dashes([0.7 * step, 0.3 * step], 1, 1e-9, offset: 0.2 * step).size == size
+  })
+
+  check("too many points", () => {
+    _ = ruler.stroke_dashes([step, step], 1, 1e-9, :round) catch bezier.TooManyPoints(refusal) {
+      return refusal.limit == 10_000_000
+    }
+
+    false
+  })
+}
+
+fn is_circle(polygon: [Point], radius: F64) -> Bool {
+  polygon.all(corner => corner.length().is_near(radius, 1e-9))
 }
 
 fn check_long_pause(size: Size) {
@@ -98,10 +122,23 @@ fn check_finest_outline() {
     :cubic_to(xy(1e100, 1e100), xy(-1e100, 1e100), xy(1e100, -1e100)),
   ])
   check("flatten at the largest and finest", () => zigzag.flatten(1e88).size < 5_000_000)
+  check("stroke at the largest and finest", () => {
+    polygons = zigzag.stroke(9e96, 1e88, :round)
+    polygons.size >= 2 and polygons.all(polygon => polygon.all(corner => corner.is_finite()))
+  })
+}
+
+fn check_most_points() {
+  line = plane.path(xy(0, 0), [:line_to(xy(4e6, 0))]).ruler(0.001)
+  check("ten million points", () => {
+    polygons = line.stroke_dashes([1, 1], 2, 0.01, dash_limit: 2_000_000)
+    polygons.sum(polygon => polygon.size) == 10_000_000
+  })
 }
 
 fn main() {
   check_long_path(1_000_000)
   check_long_pause(1_000_000)
   check_finest_outline()
+  check_most_points()
 }

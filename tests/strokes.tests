@@ -152,3 +152,40 @@ test "a stroke keeps its path's z, which has to be level" {
   polygons = world.path(xyz(0, 0, 7), [:line_to(xyz(10, 0, 7))]).stroke(2, 0.01)
   expect polygons == [line().stroke(2, 0.01)[0].map(corner => xyz(corner.x, corner.y, 7))]
 }
+
+test "a short segment isn't taken for one of no length" {
+  length = each(1e-9, 1e-20, 1e-200)
+  path = lines([xy(0, 0), xy(length, 0)])
+  expect covers_only(path.stroke(2, 0.01), [xy(length / 2.0, 0.9)], [xy(2.0 * length, 0)])
+
+  slanted = lines([xy(0, 0), xy(3.0 * length, 4.0 * length)])
+  expect covers_only(slanted.stroke(2, 0.01, :square), [xy(0, 1.2)], [xy(0.9, 0.9)])
+}
+
+test "a stroke keeps its shape with any tolerance, or with the least width" {
+  cusp =
+    plane.path(xy(0, 0), [:cubic_to(xy(100, 100), xy(0, 100), xy(100, 0)), :line_to(xy(100, 50))])
+  polygons = cusp.stroke(20, each(1e300, F64.infinity()), :round, :round)
+  expect covers_only(polygons, [xy(0, -5), xy(50, 80), xy(100, 55)], [xy(50, 86)])
+  expect cusp.stroke(each(5e-324, 1e-323, 1e-300), 0.1, each(Cap.all), each(Join.all))
+    .all(polygon => polygon.all(corner => corner.is_finite()))
+}
+
+test "the finest tolerance holds for a parabola, on both sides" {
+  // This is y = x², and the nearest point to one that's beside it is found by Newton's method.
+  set_time_limit(120s)
+  parabola = plane.path(xy(-1, 1), [:quadratic_to(xy(0, -1), xy(1, 1))])
+  [outline] = parabola.stroke(0.5, 5e-10, :round) else panic("one polygon")
+  for i in 1..outline.size {
+    point = (outline[i - 1] + outline[i]) * 0.5
+    var x = point.x.clamp(-1.0, 1.0)
+    for _ in 0..8 {
+      slope = x - point.x + 2.0 * x * (x * x - point.y)
+      x = (x - slope / (1.0 + 6.0 * x * x - 2.0 * point.y)).clamp(-1.0, 1.0)
+    }
+
+    if not (point - xy(x, x * x)).length().is_near(0.25, 5e-10) { panic("{point} is too far out") }
+  }
+
+  expect outline.size < 400_000
+}
