@@ -1,4 +1,4 @@
-// Prints an SVG picture of six things that the package can do to one outline.
+// Prints an SVG picture of nine things that the package can do to one outline.
 import bezier { Space }
 import markup
 
@@ -59,6 +59,23 @@ fn nearest_points(outline: Outline) -> List<Html> {
   marks
 }
 
+fn stroked(outline: Outline) -> List<Html> { [filled(outline.stroke(16, 0.1), "teal")] }
+
+// This draws the polygons' edges too, to show that they may overlap.
+fn stroked_top(outline: Outline) -> List<Html> {
+  ruler = outline.ruler(0.01)
+  top = outline.section(ruler.position_at(-150), ruler.position_at(150))
+  polygons = top.stroke(36, 0.1, :round, :round)
+  [filled(polygons, "paleturquoise")] + polygons.map(polygon => polyline(polygon, "teal"))
+}
+
+fn stroked_dashes(outline: Outline) -> List<Html> {
+  ruler = outline.ruler(0.01)
+  unit = ruler.length() / (8.0 * 4.0)
+  pattern = [2.0 * unit, unit, 0.0, unit]
+  [filled(ruler.stroke_dashes(pattern, 9, 0.1, :square, offset: unit), "teal")]
+}
+
 fn pair(point: Point) -> Text { "{point.x.to_fixed(2)},{point.y.to_fixed(2)}" }
 
 fn stroke(outline: Outline, color: Str) -> Html {
@@ -76,6 +93,12 @@ fn polyline(points: [Point], color: Str) -> Html {
   "<polyline points='{points.map(pair).join(" ")}' stroke='{color}'/>"
 }
 
+// A stroke's polygons have to be filled together, so they're one SVG path.
+fn filled(polygons: [List<Point>], color: Str) -> Html {
+  drawing = polygons.map(polygon => "M{polygon.map(pair).join(" ")}Z").join("")
+  "<path d='{drawing}' fill='{color}' fill-rule='nonzero'/>"
+}
+
 fn dot(point: Point, color: Str) -> Html {
   "<circle cx='{point.x.to_fixed(2)}' cy='{point.y.to_fixed(2)}' r='2.5' fill='{color}'/>"
 }
@@ -89,6 +112,9 @@ fn main() {
     ("sample", sampled(outline)),
     ("dash", dashed(outline)),
     ("nearest", nearest_points(outline)),
+    ("stroke", stroked(outline)),
+    ("round caps", stroked_top(outline)),
+    ("stroke dashes", stroked_dashes(outline)),
   ]
 
   var groups = List<Html>()
@@ -102,7 +128,7 @@ fn main() {
   }
 
   picture: Html = """
-    <svg xmlns="http://www.w3.org/2000/svg" viewBox="0 0 600 440" fill="none" stroke-linecap="round"
+    <svg xmlns="http://www.w3.org/2000/svg" viewBox="0 0 600 660" fill="none" stroke-linecap="round"
       stroke-linejoin="round" font-family="sans-serif" text-anchor="middle">{groups}</svg>
     """
   Console.print(picture.text())
