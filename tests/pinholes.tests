@@ -18,11 +18,10 @@ fn check(path: bezier.Path<Point2>, width: F64, tolerance: F64) {
 }
 
 test "there's no pinhole where the pen pivots twice about the same point" {
-  check(
-    plane.path(xy(0.9, 0.9), [:quadratic_to(xy(-0.1 + 0.7, 0.7), xy(0.7, 0.2 + 0.7))]),
-    0.3,
-    0.003,
-  )
+  [start, joint, control, end] = [xy(0, 1), xy(2, 2), xy(-1, 0), xy(0, 2)].map(
+    point => point * 0.1 + xy(0.7, 0.7)
+  ) else panic("four points")
+  check(plane.path(start, [:line_to(joint), :quadratic_to(control, end)]), 3.0 * 0.1, 0.03 * 0.1)
 }
 
 test "there's no pinhole where a closed curve starts at its tightest" {
@@ -65,8 +64,19 @@ fn hard_path(edit rng: Rng) -> bezier.Path<Point2> {
   if rng.below(2) == 0 { plane.closed_path(start, segments) } else { plane.path(start, segments) }
 }
 
-test "there's no pinhole in a path that misses its cusps by any amount" (seed: u64) {
+fn check_hard_path(seed: u64) {
   var rng = random.new(seed)
   width = 0.1 * 400.0.pow(rng.float())
   check(hard_path(edit rng), width, width * 0.1 * 0.01.pow(rng.float()))
+}
+
+test "there's no pinhole in a path that misses its cusps by any amount" (seed: u64) {
+  check_hard_path(seed)
+}
+
+// A long search found these, where the pen moved or turned by about as much as rounding.
+test "there's no pinhole where a step could come out backward" {
+  check_hard_path(
+    each(21_852, 26_968, 88_957, 147_515, 150_480, 183_707, 222_116, 449_319, 703_681)
+  )
 }
