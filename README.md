@@ -1,6 +1,6 @@
 # bezier
-Splits, bounds, measures, dashes and flattens paths of lines and quadratic and cubic Bézier curves,
-in 2D or 3D, over your own point type.
+Splits, bounds, measures, dashes, flattens and strokes paths of lines and quadratic and cubic Bézier
+curves, in 2D or 3D, over your own point type.
 
 Add it with `stet add DIR scope/bezier`, where DIR is this folder. Then describe your points with a
 `Space`, and ask it for a path.
@@ -31,10 +31,14 @@ fn main() {
   }
 
   Console.print("{ruler.dash([20, 10]).size} dashes")  // 7 dashes
+
+  // Polygons to fill, for a line that's 40 wide and for dashes that are 4 wide.
+  Console.print("{arch.stroke(40, 0.25).size} polygon")  // 1 polygon
+  Console.print("{ruler.stroke_dashes([20, 10], 4, 0.25, cap: :round).size} polygons")  // 7 polygons
 }
 ```
 
-demo/main.stet draws six of the operations. Build it with `stet build demo/main.stet -o tmp/demo`,
+demo/main.stet draws most of the operations. Build it with `stet build demo/main.stet -o tmp/demo`,
 and run `tmp/demo > tmp/demo.svg`.
 
 ## The calls
@@ -49,6 +53,7 @@ one, with t from 0 to 1. bezier.stet describes each call in full.
 | `path.split(position)`, `section(start, end)` | Its two halves, or the part between two positions |
 | `path.bounds()` | The smallest box around the curve itself |
 | `path.flatten(tolerance)` | The corners of a polyline |
+| `path.stroke(width, tolerance, cap, join, miter_limit, point_limit)` | Polygons that fill its stroke |
 | `path.nearest(target, accuracy)` | The nearest point, with its position and distance |
 | `path.length(accuracy)` | Its length |
 | `path.ruler(accuracy)` | A `Ruler`, for work by distance along the path |
@@ -56,6 +61,29 @@ one, with t from 0 to 1. bezier.stet describes each call in full.
 | `ruler.distance_at(position)`, `length()` | How far along a place is, and the whole length |
 | `ruler.sample(count)` | Evenly spaced points |
 | `ruler.dash(pattern, offset, limit)` | Dashes, as in SVG, each a path. One that runs through a closed path's start stays in one piece |
+| `ruler.stroke_dashes(pattern, width, tolerance, cap, join, miter_limit, offset, dash_limit, point_limit)` | Polygons that fill those dashes' strokes, in order |
+
+## Strokes
+A stroke is a list of polygons, each ending with its first point. **Fill them together, wherever their
+winding number isn't zero.** Counterclockwise, with y up, counts as positive, and their total is never
+negative, apart from rounding, so you can fill several strokes at once. They may overlap, but a gentle
+curve gives one plain outline. If it's closed, that has an outer edge and a clockwise inner one.
+
+- The true stroke is all that a straight pen sweeps, as long as the width, centered on the path and
+  square to it, plus caps and joins. That includes what its inner end sweeps backward in a tight bend,
+  and a disc at each cusp inside a segment. The fill and the true stroke are within your tolerance of
+  each other, apart from rounding. With round caps and joins, every point that's nearer to the path
+  than half the width, less the tolerance, is covered.
+- A cap is `:butt`, `:round` or `:square`, and a join is `:miter`, `:round` or `:bevel`. As in SVG, the
+  defaults are `:butt`, `:miter` and a miter limit of 4. A limit over 1,000 counts as 1,000.
+- A path of no length gives a disc, a square along the axes or nothing, by its cap. In a dash pattern,
+  a dot's square faces the way that the path is going. A width of 0 gives no polygons.
+- `BadStroke` is for a width that isn't from 0 to 1e100, a miter limit that isn't at least 1, or a path
+  whose points don't all have the same z. The polygons keep that z.
+- `TooFine` is for a tolerance that `flatten` would refuse, or that's under 1e-9 of the width.
+- `TooManyPoints` is for more points in all than `point_limit`, which is 10,000,000 unless you give
+  another. It comes after any other failure, including dashing's `BadPattern`, and costs no more than
+  making that many points and the dashes would.
 
 ## Precision
 - Tolerances and accuracies are distances, in your own units. One fails with `TooFine` if it's less
@@ -127,6 +155,10 @@ These hold at any size:
 - The distances at which dashes are laid are on the path, in order, and don't overlap. That they
   follow the pattern, and that the path is cut at those distances, is only tested.
 - Dashing never gives more dashes than the limit. That it gives them all when they fit is only tested.
+- `stroke` and `stroke_dashes` refuse exactly the widths, miter limits, tolerances and changes in z
+  that they say they do, and the limit on points never hides one of those. Each polygon ends with its
+  first point, and they never have more points than the limit. That they're all given when they fit,
+  and everything about their shape, is only tested.
 - No index or curve parameter goes out of range, apart from the checks below.
 
 ## What's checked at run time
@@ -144,8 +176,12 @@ accepted, and that a ruler's table covers its path.
   give at an ordinary size, scaled.
 - Later laps are compared with the model too, and with known lengths at 1,000 times the finest
   accuracy. So that they hold, a closed path is measured up to 1,000 times more finely than you ask.
+- Strokes and stroked dashes are compared with a slow model of the true stroke, at sampled points, for
+  the tolerance in both directions and for negative winding. Round strokes are searched for cracks and
+  pinholes with exact arithmetic, on paths that miss their cusps by anything from 1e-16 to 0.1.
 - That a ruler moves a distance onto a joint is tested from just inside and just outside its slack.
-- Nothing is proved about time. Patterns that repeat 1e12 times are tested, and so are lookups on
-  tracks that stand still for long. test/largest.stet runs a path of a million segments, where each
-  call takes under a second. `nearest` can be slower where a whole path is about equally near: from a
-  circle's center, at the finest accuracy, it takes about a second for each time that it goes round.
+- Nothing is proved about time. Patterns that repeat 1e12 times are tested, and so are lookups on tracks
+  that stand still for long. test/largest.stet runs a path of a million segments, where each call takes
+  under a second, or about two to stroke a million dashes or make ten million points. `nearest` can be
+  slower where a whole path is about equally near: from a circle's center, at the finest accuracy, it
+  takes about a second for each time that it goes round.
