@@ -61,3 +61,5 @@
 - A curve that stops and goes on the same way has no cusp, and nor has a dash that ends at one.
 - A stroke ignores a swing of the pen that only comes from a control point being off by rounding,
   which is about 1e-14 of the curve's coordinates, and never more than a millionth of its size.
+- A stretch of path that's under about 1e-14 of its coordinates still has its caps and joins in a
+  stroke, but no area between them.

@@ -51,13 +51,23 @@ pub fn Pen.for_chain(
 pub spec fn can_stroke(chain: Chain, width: F64, tolerance: F64, miter_limit: F64) -> Bool {
   0.0 <= width <= 1e100
     and miter_limit >= 1.0
-    and (every curve in chain.curves { is_level(curve, chain.start().z) })
+    and (every curve in chain.curves { heights(curve).all(z => z == chain.start().z) })
     and tolerance >= bounds.largest_coordinate(chain.curves) * 1e-12
     and tolerance >= 1e-100
     and tolerance >= width / 1e9
 }
 
+spec fn heights(curve: Curve) -> [F64] {
+  match curve {
+    :line(a, b) => [a.z, b.z]
+    :quadratic(a, b, c) => [a.z, b.z, c.z]
+    :cubic(a, b, c, d) => [a.z, b.z, c.z, d.z]
+  }
+}
+
 fn is_level(curve: Curve, z: F64) -> Bool {
+  claim result == heights(curve).all(height => height == z)
+
   match curve {
     :line(a, b) => a.z == z and b.z == z
     :quadratic(a, b, c) => a.z == z and b.z == z and c.z == z
