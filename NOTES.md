@@ -58,7 +58,8 @@
 - A dashed stroke is refused for the whole path's z and size, and not just for those of its dashes.
 - A dot of a dash pattern that's at a joint faces the way that `ruler.direction_at` gives for that
   joint. On a path of no length, its square is along the axes.
-- A curve that stops and goes on the same way has no cusp, and nor has a dash that ends at one.
+- A curve that stops and goes on the same way has no cusp. A dash has a cusp's disc only if it goes
+  past it, so for one that's meant to end there, the ruler's error decides.
 - A stroke ignores a swing of the pen that only comes from a control point being off by rounding,
   which is about 1e-14 of the curve's coordinates, and never more than a millionth of its size.
 - A stretch of path that's under about 1e-14 of its coordinates still has its caps and joins in a
