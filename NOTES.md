@@ -1,9 +1,11 @@
 # Notes
 
 ## Open questions about the spec
-- **Is a closed gentle curve's "one plain outline" allowed to be two polygons?** We take it that it
-  is: the outer edge, and the inner one, which runs clockwise. One polygon would have to touch itself
-  along a seam. So rule 12 is about a stroke's polygons together, and not about each by itself.
+- **Does a placed ruler's accuracy grow with the scale?** We take it that it doesn't: 0.001 is still
+  0.001 in the new units, since rules 2 and 5 promise the accuracy that was asked for. So where the old
+  distances times the scale might miss it, as after a large enlargement, the copy is measured again.
+  Where `ruler` would refuse that accuracy for the placed path, placing fails with `TooFine`. The
+  ticket asks for neither. If the accuracy may grow, enlarging alone would never need them.
 
 ## Rules that must always hold
 1. A flattened outline never strays from the true curve by more than my tolerance, apart from
@@ -27,11 +29,15 @@
     the true stroke is within it of the fill, even at cusps and in tight bends.
 11. With round caps and joins, a stroke has no cracks or pinholes: every point that's nearer to the
     path than half the width, less the tolerance, is covered.
-12. No winding number of a stroke is negative, apart from rounding, so strokes that I fill together
-    never cut holes in each other.
+12. The total winding number of a stroke's polygons is never negative, apart from rounding, so strokes
+    that I fill together never cut holes in each other.
 13. Stroking gives me every point or refuses. It never gives more than my limit, and never refuses
     for the limit when they fit, or when there's another fault. A refusal costs no more than making
     that many points and the dashes would.
+14. A placed path has the same kinds of segments, in the same order, with no gaps, and a closed one
+    still ends exactly at its start.
+15. A position names the same place on a placed path as on the original, scaled and moved, apart from
+    rounding.
 
 ## Other rules that a user would notice
 - The end of one segment and the start of the next are the same place. A cut there leaves no stub,
@@ -64,3 +70,7 @@
   which is about 1e-14 of the curve's coordinates, and never more than a millionth of its size.
 - A stretch of path that's under about 1e-14 of its coordinates still has its caps and joins in a
   stroke, but no area between them.
+- Placing's faults are reported in this order: scale, offset, the placed points from the start on, and
+  a ruler's accuracy.
+- A segment that placing rounds to a single point stays, as a segment of no length.
+- A placed ruler's slacks go by the placed path's length and coordinates, and not by the original's.
