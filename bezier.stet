@@ -17,6 +17,7 @@ import ./src/fill { Fill }
 import ./src/flattening
 import ./src/nearest
 import ./src/pen { Pen }
+import ./src/placing
 import ./src/precision
 import ./src/proofs/points
 import ./src/proofs/tracing
@@ -27,6 +28,7 @@ import ./src/velocity
 pub type Position = chain.Position
 pub type BadPosition = chain.BadPosition
 pub type BadCoordinate = precision.BadCoordinate
+pub type BadScale = placing.BadScale
 pub type BadPattern = dashes.BadPattern
 pub type TooFine = precision.TooFine
 pub type Cap = pen.Cap
@@ -290,6 +292,16 @@ pub fn Path.section(self, start: Position, end: Position) -> Path<Point>
   passes_start = end.is_before(start)
   if passes_start and not @chain.is_closed { fail BackwardSection {} }
   Path { space: @space, chain: @chain.section(start, end, passes_start) }
+}
+
+// Returns a copy in which each point, control points included, is the old one times the scale, plus
+// the offset. It has the same segments, so a position names the same place on both.
+//
+// The scale has to be finite and above 0, which is checked first. The offset and the placed points
+// are refused if a new path would refuse them.
+pub fn Path.placed(self, scale: F64, offset: Point) -> Path<Point> fails BadScale | BadCoordinate {
+  placing.check_scale(scale)
+  Path { space: @space, chain: placing.place(@chain, scale, @space.locate(offset)) }
 }
 
 // The lowest and the highest corner of a box whose sides run along the axes.

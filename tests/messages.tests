@@ -11,6 +11,8 @@ test "each refusal says what was wrong" {
   expect message(() => plane.path(xy(F64.nan(), 0), []))
     == "a coordinate has to be between -1e100 and 1e100, and NaN isn't"
   expect message(() => path.point_at(at(2, 0.5))) == "the path has no t = 0.5 on segment 2"
+  expect message(() => path.placed(-1, xy(0, 0)))
+    == "a scale has to be a finite number above 0, and -1 isn't"
   expect message(() => path.flatten(0)) == "this path can't be worked to within 0, only to 1e-10"
   expect message(() => ruler.point_at(F64.nan()))
     == "a distance along a path has to be finite, and NaN isn't"
