@@ -433,6 +433,18 @@ pub fn Path.ruler(self, accuracy: F64) -> Ruler<Point> fails TooFine {
 
 pub fn Ruler.length(self) -> F64 { @measured.length }
 
+// Returns a ruler for the path that `Path.placed` gives. It has the accuracy that this one was
+// asked for, now in the new units, which is refused if `ruler` would refuse it for that path.
+//
+// Its length and its distances are the old ones times the scale. But if those might miss the
+// accuracy, as after a large enlargement, the placed path is measured again.
+pub fn Ruler.placed(self, scale: F64, offset: Point) -> Ruler<Point>
+    fails BadScale | BadCoordinate | TooFine {
+  placing.check_scale(scale)
+  placed = placing.place(@measured.chain, scale, @space.locate(offset))
+  Ruler { space: @space, measured: @measured.for_placed(placed, scale) }
+}
+
 // A distance is NaN or infinite.
 pub data BadDistance { value: F64 }
 

@@ -11,13 +11,16 @@ import ./velocity { Velocity }
 data Span { segment: Int, low: Fraction, high: Fraction, start: F64, end: F64 }
 
 // The spans cover the chain, in order. The joints are how far along it each curve starts, and then
-// the last one ends.
+// the last one ends. The accuracy is what was asked for, and the error is the most that a distance
+// on the first lap can really be wrong by, which is often far less.
 pub type Measured {
   pub readonly chain: Chain,
   spans: List<Span>,
   joints: List<F64>,
   pub readonly length: F64,
   pub readonly largest_coordinate: F64,
+  pub readonly accuracy: F64,
+  error: F64,
 }
 
 // The speed beside a cusp halves with each halving, so about 46 of them reach the finest accuracy.
@@ -30,9 +33,10 @@ const negligible_error = 1e-130
 // A closed chain's accuracy holds for this many laps, as far as the arithmetic allows.
 const accurate_laps = 1000.0
 
-pub fn measure(take chain: Chain, accuracy: F64) -> Measured fails TooFine {
-  claim if succeeds { identical(result.chain, chain) }
+// How large a chain is, and so how finely one lap of it has to be measured.
+data Budget { polygon_length: F64, largest_coordinate: F64, lap_accuracy: F64 }
 
+fn Budget.of(chain: Chain, accuracy: F64) -> Budget fails TooFine {
   polygon_length = math.sum_of(chain.curves, curve => curve.polygon_length())
   largest_coordinate = bounds.largest_coordinate(chain.curves)
   size = max(largest_coordinate, polygon_length)
@@ -41,18 +45,25 @@ pub fn measure(take chain: Chain, accuracy: F64) -> Measured fails TooFine {
   // Each lap adds the error in the length again.
   laps = if chain.is_closed { accurate_laps } else { 1.0 }
   lap_accuracy = max(accuracy / laps, precision.finest(size))
+  Budget { polygon_length, largest_coordinate, lap_accuracy }
+}
+
+pub fn measure(take chain: Chain, accuracy: F64) -> Measured fails TooFine {
+  claim if succeeds { identical(result.chain, chain) }
+
+  Budget { polygon_length, largest_coordinate, lap_accuracy } = Budget.of(chain, accuracy)
 
   // The curves share half of the allowed error by their sizes, and the rest is left for rounding.
   relative_error = min(lap_accuracy / polygon_length, 1.0) / 2.0
 
   // With a plain sum, rounding would grow with the number of curves, and could pass the accuracy.
-  var total = math.ExactSum.new(), length = 0.0
+  var total = math.ExactSum.new(), length = 0.0, error = 0.0
   var spans = List<Span>(), joints: List<F64> = [0.0], cuts = List<Fraction>()
   for segment, curve in chain.curves {
     velocity = Velocity.of(curve)
     allowed_error = max(relative_error * curve.polygon_length(), negligible_error)
     cuts.clear()
-    add_cuts(edit cuts, velocity, 0.0, 1.0, allowed_error, max_halvings)
+    error += add_cuts(edit cuts, velocity, 0.0, 1.0, allowed_error, max_halvings) + negligible_error
 
     var low: Fraction = 0.0
     for high in cuts {
@@ -65,10 +76,67 @@ pub fn measure(take chain: Chain, accuracy: F64) -> Measured fails TooFine {
     joints.push(length)
   }
 
-  Measured { chain, spans, joints, length, largest_coordinate }
+  Measured { chain, spans, joints, length, largest_coordinate, accuracy, error }
 }
 
-// Adds the t at which each span between low and high ends.
+// Measuring uses up to half of the accuracy. A placed table may use this much, so that a plain move
+// has room for its rounding.
+const placed_share = 0.75
+
+// Measures a copy of the chain that was placed with this scale, to the same accuracy. The old
+// distances times the scale will do, unless their error may have grown past that accuracy.
+pub fn Measured.for_placed(self, take chain: Chain, scale: F64) -> Measured fails TooFine {
+  require chain.curves.size == @chain.curves.size
+
+  Budget { largest_coordinate, lap_accuracy, .. } = Budget.of(chain, @accuracy)
+  scaled_error = (@error + F64.epsilon() * @length) * scale
+  room = placed_share * lap_accuracy - scaled_error
+  if room < 0.0 { return measure(chain, @accuracy) }
+
+  // Placing rounds every point. On a long chain, the worst that this could add up to is far more
+  // than it usually does, so there it's worth finding out.
+  worst_drift = @worst_drift(chain, scale)
+  drift = if worst_drift <= room { worst_drift } else { @drift(chain, scale) }
+  if drift > room { return measure(chain, @accuracy) }
+
+  Measured {
+    chain,
+    spans: @spans.map(span => Span { ..span, start: span.start * scale, end: span.end * scale }),
+    joints: @joints.map(joint => joint * scale),
+    length: @length * scale,
+    largest_coordinate,
+    accuracy: @accuracy,
+    error: scaled_error + drift,
+  }
+}
+
+// A curve's length changes by no more than the legs of its control polygon do, as vectors.
+fn Measured.worst_drift(self, placed: Chain, scale: F64) -> F64 {
+  require placed.curves.size == @chain.curves.size
+
+  var total = 0.0
+  for segment, curve in @chain.curves {
+    (before, after) = (curve.legs(), placed.curves[segment].legs())
+    for i, leg in before { total += (after[i] - leg * scale).length() }
+  }
+
+  total
+}
+
+// The furthest that a span's end on the placed chain is from its old distance times the scale.
+fn Measured.drift(self, placed: Chain, scale: F64) -> F64 {
+  var ahead = 0.0, furthest = 0.0
+  for span in @spans {
+    length = quadrature.length(span.velocity(placed), span.low, span.high)
+    ahead += length - (span.end * scale - span.start * scale)
+    furthest = max(furthest, ahead.abs())
+  }
+
+  furthest
+}
+
+// Adds the t at which each span between low and high ends, and returns the most that their lengths
+// can be wrong by in all.
 // allow(deep-input): halvings_left starts at max_halvings.
 fn add_cuts(
   edit cuts: List<Fraction>,
@@ -77,15 +145,20 @@ fn add_cuts(
   high: Fraction,
   allowed_error: F64,
   halvings_left: Size,
-) {
+) -> F64 {
   decreases halvings_left
 
-  if quadrature.error_rate(velocity, low, high) <= allowed_error { return cuts.push(high) }
+  error_rate = quadrature.error_rate(velocity, low, high)
+  if error_rate <= allowed_error {
+    cuts.push(high)
+    return error_rate * (high - low)
+  }
+
   if halvings_left == 0 { panic("an accuracy that was accepted can be reached") }
 
   middle = between(low, high, 0.5)
-  add_cuts(edit cuts, velocity, low, middle, allowed_error, halvings_left - 1)
-  add_cuts(edit cuts, velocity, middle, high, allowed_error, halvings_left - 1)
+  first_error = add_cuts(edit cuts, velocity, low, middle, allowed_error, halvings_left - 1)
+  first_error + add_cuts(edit cuts, velocity, middle, high, allowed_error, halvings_left - 1)
 }
 
 // How far along the chain one of its curves starts and ends.
@@ -105,7 +178,7 @@ pub fn Measured.distance_at(self, position: Position) -> F64 {
 
   span = @spans.get(index) else panic("the spans cover the chain")
   if t == span.high { return span.end }
-  min(span.start + quadrature.length(@velocity(span), span.low, t), span.end)
+  min(span.start + quadrature.length(span.velocity(@chain), span.low, t), span.end)
 }
 
 // Returns the place that's this far along the chain, or the end that the distance is beyond.
@@ -117,7 +190,7 @@ pub fn Measured.position_at(self, distance: F64) -> Position {
 
   index = @spans.partition_point(span => span.end < distance)
   span = @spans.get(index) else panic("the last span ends at the length")
-  Position { segment: span.segment, t: solve(@velocity(span), span, distance) }
+  Position { segment: span.segment, t: solve(span.velocity(@chain), span, distance) }
 }
 
 // Returns the place that travel reaches after this distance, which goes on round a closed chain. A
@@ -141,8 +214,8 @@ pub fn Measured.travel(self, distance: F64) -> Position {
   @position_at(if (distance / @length).round() == 1.0 { @length } else { 0.0 })
 }
 
-fn Measured.velocity(self, span: Span) -> Velocity {
-  Velocity.of(@chain.curves.get(span.segment) else panic("a span is on one of the curves"))
+fn Span.velocity(self, chain: Chain) -> Velocity {
+  Velocity.of(chain.curves.get(@segment) else panic("a span is on one of the curves"))
 }
 
 // Newton's method usually takes three or four steps. If it stalls, as it may beside a cusp, there

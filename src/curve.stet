@@ -54,6 +54,15 @@ pub fn Curve.polygon_length(self) -> F64 {
   }
 }
 
+// The steps from each control point to the next, with zeros after a line's or a quadratic's.
+pub fn Curve.legs(self) -> [Vector; 3] {
+  match self {
+    :line(a, b) => [b - a, Vector.zero(), Vector.zero()]
+    :quadratic(a, b, c) => [b - a, c - b, Vector.zero()]
+    :cubic(a, b, c, d) => [b - a, c - b, d - c]
+  }
+}
+
 // De Casteljau's algorithm, which never leaves the box around the control points.
 pub fn Curve.point_at(self, t: F64) -> Vector {
   claim if t == 0.0 { identical(result, @start()) }

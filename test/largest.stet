@@ -55,6 +55,12 @@ fn check_long_path(size: Size) {
     (path.ruler(1e-8).point_at(1.0 - 1000.0 * tau) - on_circle(1)).length() <= 1e-8
   })
 
+  check("place", () => path.placed(0.3, xy(1, 2)).end() == xy(1.3, 2))
+  check("place a ruler", () => ruler.placed(0.3, xy(1, 2)).length() == 0.3 * ruler.length())
+  check("enlarge a ruler to its finest", () => {
+    path.ruler(0.001).placed(1e8, xy(0, 0)).length().is_near(1e8 * tau, 0.001)
+  })
+
   check("sample", () => {
     points = ruler.sample(size + 1)
     (points[size] - on_circle(tau * F64(size) / F64(size + 1))).length() <= 1e-11
