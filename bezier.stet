@@ -300,8 +300,19 @@ pub fn Path.section(self, start: Position, end: Position) -> Path<Point>
 // The scale has to be finite and above 0, which is checked first. The offset and the placed points
 // are refused if a new path would refuse them.
 pub fn Path.placed(self, scale: F64, offset: Point) -> Path<Point> fails BadScale | BadCoordinate {
+  claim (fails BadScale) != (0.0 < scale < F64.infinity())
+  claim if 0.0 < scale < F64.infinity() { succeeds == @space.can_place(@chain, scale, offset) }
+  claim if succeeds {
+    placing.is_placed(result.chain, @chain, scale, @space.read(offset))
+      and identical(result.space, @space)
+  }
+
   placing.check_scale(scale)
   Path { space: @space, chain: placing.place(@chain, scale, @space.locate(offset)) }
+}
+
+spec fn Space.can_place(self, original: Chain, scale: F64, offset: Point) -> Bool {
+  @accepts(offset) and placing.can_place(original, scale, @read(offset))
 }
 
 // The lowest and the highest corner of a box whose sides run along the axes.
@@ -425,7 +436,9 @@ pub type Ruler<Point: Owned> { space: Space<Point>, measured: Measured }
 // finest holds for 1,000 laps in either direction.
 pub fn Path.ruler(self, accuracy: F64) -> Ruler<Point> fails TooFine {
   claim if succeeds {
-    identical(result.measured.chain, @chain) and identical(result.space, @space)
+    identical(result.measured.chain, @chain)
+      and identical(result.space, @space)
+      and result.measured.accuracy == accuracy
   }
 
   Ruler { space: @space, measured: arc_length.measure(@chain, accuracy) }
@@ -440,6 +453,22 @@ pub fn Ruler.length(self) -> F64 { @measured.length }
 // accuracy, as after a large enlargement, the placed path is measured again.
 pub fn Ruler.placed(self, scale: F64, offset: Point) -> Ruler<Point>
     fails BadScale | BadCoordinate | TooFine {
+  claim (fails BadScale) != (0.0 < scale < F64.infinity())
+  claim if 0.0 < scale < F64.infinity() {
+    (fails BadCoordinate) != @space.can_place(@measured.chain, scale, offset)
+  }
+
+  claim if succeeds {
+    placing.is_placed(result.measured.chain, @measured.chain, scale, @space.read(offset))
+      and identical(result.space, @space)
+  }
+
+  // Placing is no way to get a ruler whose accuracy the arithmetic can't honor.
+  claim if succeeds {
+    result.measured.accuracy == @measured.accuracy
+      and arc_length.can_measure(result.measured.chain, @measured.accuracy)
+  }
+
   placing.check_scale(scale)
   placed = placing.place(@measured.chain, scale, @space.locate(offset))
   Ruler { space: @space, measured: @measured.for_placed(placed, scale) }

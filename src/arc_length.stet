@@ -37,7 +37,9 @@ const accurate_laps = 1000.0
 data Budget { polygon_length: F64, largest_coordinate: F64, lap_accuracy: F64 }
 
 fn Budget.of(chain: Chain, accuracy: F64) -> Budget fails TooFine {
-  polygon_length = math.sum_of(chain.curves, curve => curve.polygon_length())
+  claim succeeds == can_measure(chain, accuracy)
+
+  polygon_length = chain.polygon_length()
   largest_coordinate = bounds.largest_coordinate(chain.curves)
   size = max(largest_coordinate, polygon_length)
   precision.check_tolerance(accuracy, size)
@@ -48,8 +50,16 @@ fn Budget.of(chain: Chain, accuracy: F64) -> Budget fails TooFine {
   Budget { polygon_length, largest_coordinate, lap_accuracy }
 }
 
+pub spec fn can_measure(chain: Chain, accuracy: F64) -> Bool {
+  accuracy >= max(bounds.largest_coordinate(chain.curves), chain.polygon_length()) * 1e-12
+    and accuracy >= 1e-100
+}
+
 pub fn measure(take chain: Chain, accuracy: F64) -> Measured fails TooFine {
-  claim if succeeds { identical(result.chain, chain) }
+  claim succeeds == can_measure(chain, accuracy)
+  claim if succeeds {
+    identical(result.chain, chain) and result.accuracy == accuracy
+  }
 
   Budget { polygon_length, largest_coordinate, lap_accuracy } = Budget.of(chain, accuracy)
 
@@ -87,6 +97,11 @@ const placed_share = 0.75
 // distances times the scale will do, unless their error may have grown past that accuracy.
 pub fn Measured.for_placed(self, take chain: Chain, scale: F64) -> Measured fails TooFine {
   require chain.curves.size == @chain.curves.size
+
+  claim succeeds == can_measure(chain, @accuracy)
+  claim if succeeds {
+    identical(result.chain, chain) and result.accuracy == @accuracy
+  }
 
   Budget { largest_coordinate, lap_accuracy, .. } = Budget.of(chain, @accuracy)
   scaled_error = (@error + F64.epsilon() * @length) * scale

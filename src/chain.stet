@@ -1,4 +1,5 @@
 // Curves that are joined end to end. This is a path without the user's point type.
+import math
 import ./curve { Curve, Vector }
 
 pub type Chain {
@@ -81,6 +82,8 @@ BadPosition is Shown {
 
 pub fn Chain.start(self) -> Vector { @curves[0].start() }
 pub fn Chain.end(self) -> Vector { @curves[@curves.size - 1].end() }
+
+pub fn Chain.polygon_length(self) -> F64 { math.sum_of(@curves, curve => curve.polygon_length()) }
 
 pub fn Chain.last_position(self) -> Position { Position { segment: @curves.size - 1, t: 1.0 } }
 

@@ -79,6 +79,35 @@ pub spec fn traces(part: Curve, whole: Curve, low: F64, high: F64, error: F64) -
   }
 }
 
+// The same kind of curve, with each control point times the scale, plus the offset.
+pub spec fn placed(curve: Curve, scale: F64, offset: Vector) -> Curve {
+  match curve {
+    :line(a, b) => :line(a * scale + offset, b * scale + offset)
+    :quadratic(a, b, c) => :quadratic(a * scale + offset, b * scale + offset, c * scale + offset)
+    :cubic(a, b, c, d) =>
+      :cubic(a * scale + offset, b * scale + offset, c * scale + offset, d * scale + offset)
+  }
+}
+
+// On this axis, the curve fits the size. Once scaled, it fits the new size, as do the offset and
+// the placed curve.
+pub spec fn placing_fits(
+  curve: Curve,
+  scale: F64,
+  offset: Vector,
+  axis: Axis,
+  size: F64,
+  new_size: F64,
+) -> Bool {
+  1e-20 <= size <= 1e20
+    and 1e-20 <= new_size <= 1e20
+    and 1e-20 <= scale <= 1e20
+    and fits(curve, axis, size)
+    and size * scale <= new_size
+    and offset.component(axis).abs() <= new_size
+    and fits(placed(curve, scale, offset), axis, new_size)
+}
+
 // No point of the curves is outside the box.
 pub spec fn contains(low: Vector, high: Vector, curves: [Curve]) -> Bool {
   every axis: Axis {
