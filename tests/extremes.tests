@@ -39,3 +39,28 @@ test "every operation holds up on coordinates of any size" (seed: u64) {
   found = path.nearest(target, accuracy)
   expect corners.all(corner => found.distance <= model.distance(corner, target) + accuracy)
 }
+
+test "a ruler that's placed from any size to any other agrees with a new one" (seed: u64) {
+  var rng = random.new(seed)
+  (power, new_power) = (rng.between(-200, 90), rng.between(-200, 90))
+  away = wild_point(edit rng, power + rng.between(0, 9))
+  points = List.filled_by(6, _ => away + wild_point(edit rng, power))
+  original = world.closed_path(points[0], [
+    :cubic_to(points[1], points[2], points[3]),
+    :quadratic_to(points[4], points[5]),
+  ])
+
+  // The second offset cancels the coordinates' first digits, and leaves their rounding.
+  scale = (0.1 + 0.9 * rng.float()) * 10.0.pow(F64(new_power - power))
+  offset = each(wild_point(edit rng, new_power + rng.between(0, 9)), -away * scale)
+  path = original.placed(scale, offset)
+  finest = offered(() => path.ruler(0)) else panic("zero is refused")
+  old_finest = offered(() => original.ruler(0)) else panic("zero is refused")
+  accuracy = each(1.0, 1e6) * max(finest, old_finest)
+
+  (ruler, fresh) = (original.ruler(accuracy).placed(scale, offset), path.ruler(finest))
+  expect ruler.length().is_near(fresh.length(), max(accuracy / 1000.0, finest) + finest)
+  distance = ruler.length() * rng.float()
+  expect fresh.distance_at(ruler.position_at(distance)).is_near(distance, accuracy + finest)
+  expect ruler.dash([ruler.length() / 3.0 + finest, 2.0 * ruler.length()]).size == 1
+}
