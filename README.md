@@ -1,6 +1,6 @@
 # bezier
-Splits, bounds, measures, dashes, flattens and strokes paths of lines and quadratic and cubic Bézier
-curves, in 2D or 3D, over your own point type.
+Places, splits, bounds, measures, dashes, flattens and strokes paths of lines and quadratic and cubic
+Bézier curves, in 2D or 3D, over your own point type.
 
 Add it with `stet add DIR scope/bezier`, where DIR is this folder. Then describe your points with a
 `Space`, and ask it for a path.
@@ -35,6 +35,10 @@ fn main() {
   // Polygons to fill, for a line that's 40 wide and for dashes that are 4 wide.
   Console.print("{arch.stroke(40, 0.25).size} polygon")  // 1 polygon
   Console.print("{ruler.stroke_dashes([20, 10], 4, 0.25, cap: :round).size} polygons")  // 7 polygons
+
+  // The same arch and its ruler at half the size, moved by (10, 20).
+  Console.print("{arch.placed(0.5, xy(10, 20)).end().x}")  // 60
+  Console.print(ruler.placed(0.5, xy(10, 20)).length().to_fixed(1))  // 100.0
 }
 ```
 
@@ -51,17 +55,40 @@ one, with t from 0 to 1. bezier.stet describes each call in full.
 | `path.start()`, `end()`, `segments()`, `segment_count()`, `is_closed()` | What it's made of |
 | `path.point_at(position)`, `direction_at(position)` | A point, and the direction of travel. At a cusp, that's the way the curve leaves |
 | `path.split(position)`, `section(start, end)` | Its two halves, or the part between two positions |
+| `path.placed(scale, offset)` | A copy that's scaled and then moved |
 | `path.bounds()` | The smallest box around the curve itself |
 | `path.flatten(tolerance)` | The corners of a polyline |
 | `path.stroke(width, tolerance, cap, join, miter_limit, point_limit)` | Polygons that fill its stroke |
 | `path.nearest(target, accuracy)` | The nearest point, with its position and distance |
 | `path.length(accuracy)` | Its length |
 | `path.ruler(accuracy)` | A `Ruler`, for work by distance along the path |
+| `ruler.placed(scale, offset)` | A ruler for the placed path, usually without measuring again |
 | `ruler.point_at(distance)`, `direction_at`, `position_at` | The place that far along. Travel goes on round a closed path, and stops at an open one's ends |
 | `ruler.distance_at(position)`, `length()` | How far along a place is, and the whole length |
 | `ruler.sample(count)` | Evenly spaced points |
 | `ruler.dash(pattern, offset, limit)` | Dashes, as in SVG, each a path. One that runs through a closed path's start stays in one piece |
 | `ruler.stroke_dashes(pattern, width, tolerance, cap, join, miter_limit, offset, dash_limit, point_limit)` | Polygons that fill those dashes' strokes, in order |
+
+## Placing
+Each point of a placed path, control points included, is the old one times the scale, plus the offset.
+It has the same segments, so a position names the same place on both. Widths, tolerances, accuracies
+and dash patterns are in the new units.
+
+- **A placed ruler keeps the accuracy that you asked for:** 0.001 is still 0.001, at any scale.
+- Its length and distances are the old ones times the scale, unless those might miss that accuracy.
+  Then the placed path is measured again, which takes as long as a new ruler would. Enlarging can do
+  that, since it enlarges the error too, though a ruler often has enough to spare for ten times the
+  size. **To avoid it, measure your largest copy and place the others from it,** or divide your
+  accuracy by your largest scale.
+- Moving or shrinking only measures again at a very fine accuracy: if the rounding in a great many
+  placed points adds up to too much of it, or if a closed path can now be measured more finely for its
+  1,000 laps.
+- Otherwise, placing a long track's ruler takes from about a tenth of the time that measuring did, if
+  it's twisty, to most of that time, if it's all but straight between joints and was quick to measure.
+- `BadScale` is for a scale that isn't a finite number above 0, and comes first.
+- `BadCoordinate` is for an offset or a placed point that a new path would refuse.
+- `TooFine` is for a ruler whose accuracy `path.ruler` would refuse for the placed path, such as 0.001
+  beyond a coordinate of 1e9.
 
 ## Strokes
 A stroke is a list of polygons, each ending with its first point. **Fill them together, wherever their
@@ -136,14 +163,21 @@ up to 1e20.** A size under 1e-20 counts as 1e-20, or for splits and sections, on
 - **Sections** have a part for each segment between the two positions, in order, which traces that
   stretch to within 1e-12 (that last step is in proved.stet). Each dash is such a section, or the
   whole path. Which dashes there are is only tested.
+- **Placing.** At every position, the placed true curve's point is the original's times the scale, plus
+  the offset, for scales from 1e-20 to 1e20 (that step is in proved.stet). It's to within 2e-13 of the
+  old size times the scale, the offset or the new size, whichever is largest, up to 1e20.
 - **`path.point_at`** is the true curve's point, to within 3e-14.
 
 These hold at any size:
 - A path has the coordinates of the points that you gave, in order, apart from those that closing
   moves. It moves just the points that "Precision" says, and only adds a line across a wider gap. It
   never pulls apart two neighboring points that were at the same place.
-- No path has a gap between its segments, whether it was built, split or dashed, and a closed path
-  ends where it starts.
+- No path has a gap between its segments, whether it was built, placed, split or dashed, and a closed
+  path ends where it starts.
+- A placed path, or a placed ruler's, has the same kinds of segments in the same order, with each point
+  scaled and moved, and is closed just when the original is. Both calls refuse exactly the scales and
+  coordinates that they say they do, the scale first. No ruler is placed where its accuracy is too
+  fine. That it's accepted everywhere else, and all of its distances, are only tested.
 - A split keeps every other segment as it was, and its halves meet exactly, at the point of the
   position that you gave, even at a joint.
 - Each edge of an outline is the chord of a piece whose control points are within the tolerance of
@@ -176,6 +210,8 @@ accepted, and that a ruler's table covers its path.
   give at an ordinary size, scaled.
 - Later laps are compared with the model too, and with known lengths at 1,000 times the finest
   accuracy. So that they hold, a closed path is measured up to 1,000 times more finely than you ask.
+- Placed rulers are compared with their originals, with the model, and with new rulers for the placed
+  paths, at sizes from 1e-200 to 1e90.
 - Strokes and stroked dashes are compared with a slow model of the true stroke, at sampled points, for
   the tolerance in both directions and for negative winding. Round strokes are searched for cracks and
   pinholes with exact arithmetic, on paths that miss their cusps by anything from 1e-16 to 0.1.

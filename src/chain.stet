@@ -7,7 +7,7 @@ pub type Chain {
   pub readonly is_closed: Bool,
   pauses: List<Pause>,
 } where curves.size > 0
-  // No chain has a gap, whether it was built, split or dashed.
+  // No chain has a gap, whether it was built, placed, split or dashed.
   claim is_unbroken(@curves)
   claim if @is_closed { meet(@curves[@curves.size - 1].end(), @curves[0].start()) }
 
