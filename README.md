@@ -143,10 +143,13 @@ curve gives one plain outline. If it's closed, that has an outer edge and a cloc
 ## What's proved
 The true curve is the textbook's formula, worked out in F64. It and the promises about it are in
 src/textbook.stet, and the calls in bezier.stet carry them as claims. They're about the coordinates
-that are read from your points and that are handed to your function to build one. Two things around
-them are only tested: that a `Space` passes x, y and z in the right order, and that `start()`, `end()`
-and `segments()` read a path back faithfully, including a half, a section or a dash. The generic calls
-are proved for the point types that this project uses.
+that are read from your points and that are handed to your function to build one. The calls are
+proved for the point types that this project uses, and run the same code for yours.
+
+Three things around the proofs are only tested:
+- that a `Space` passes x, y and z in the right order
+- that `start()`, `end()` and `segments()` read any path back faithfully
+- what a refusal tells you, such as the finest tolerance that would be accepted.
 
 Rounding goes with size, so errors here are fractions of the largest coordinate of any control point.
 For all but outlines, that's taken on each axis by itself. **These bounds are proved for coordinates
@@ -163,9 +166,9 @@ up to 1e20.** A size under 1e-20 counts as 1e-20, or for splits and sections, on
 - **Sections** have a part for each segment between the two positions, in order, which traces that
   stretch to within 1e-12 (that last step is in proved.stet). Each dash is such a section, or the
   whole path. Which dashes there are is only tested.
-- **Placing.** At every position, the placed true curve's point is the original's times the scale, plus
-  the offset, for scales from 1e-20 to 1e20 (that step is in proved.stet). It's to within 2e-13 of the
-  old size times the scale, the offset or the new size, whichever is largest, up to 1e20.
+- **Placing.** A position names the same place on a placed path as on the original, scaled and moved,
+  to within 2e-13 of the size, for scales from 1e-20 to 1e20 (that step is in proved.stet). The size
+  here is the largest of three: the original's times the scale, the offset's and the placed path's.
 - **`path.point_at`** is the true curve's point, to within 3e-14.
 
 These hold at any size:
@@ -175,9 +178,10 @@ These hold at any size:
 - No path has a gap between its segments, whether it was built, placed, split or dashed, and a closed
   path ends where it starts.
 - A placed path, or a placed ruler's, has the same kinds of segments in the same order, with each point
-  scaled and moved, and is closed just when the original is. Both calls refuse exactly the scales and
-  coordinates that they say they do, the scale first. No ruler is placed where its accuracy is too
-  fine. That it's accepted everywhere else, and all of its distances, are only tested.
+  scaled and moved, and is closed just when the original is.
+- `path.placed` and `ruler.placed` refuse exactly the scales and coordinates that they say they do, the
+  scale first. A ruler is never placed where `path.ruler` would refuse its accuracy. That it's placed
+  everywhere else, and that its distances meet that accuracy, are only tested.
 - A split keeps every other segment as it was, and its halves meet exactly, at the point of the
   position that you gave, even at a joint.
 - Each edge of an outline is the chord of a piece whose control points are within the tolerance of
