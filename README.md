@@ -151,9 +151,10 @@ Three things around the proofs are only tested:
 - that `start()`, `end()` and `segments()` read any path back faithfully
 - what a refusal tells you, such as the finest tolerance that would be accepted.
 
-Rounding goes with size, so errors here are fractions of the largest coordinate of any control point.
-For all but outlines, that's taken on each axis by itself. **These bounds are proved for coordinates
-up to 1e20.** A size under 1e-20 counts as 1e-20, or for splits and sections, one under 1e-40 as 1e-40.
+Rounding grows with a path's *size*, which here means the largest coordinate of any control point. So
+the errors below are fractions of that size. For all but outlines, each axis has a size of its own.
+**These bounds are proved for coordinates up to 1e20.** A size under 1e-20 counts as 1e-20, or for
+splits and sections, one under 1e-40 as 1e-40.
 
 - **Outlines.** Every point of the true curve is within the tolerance of the outline, and every point
   of the outline is within it of the curve, for tolerances from 1e-20 to 1e20. That includes all
@@ -197,7 +198,8 @@ These hold at any size:
   that they say they do, and the limit on points never hides one of those. Each polygon ends with its
   first point, and they never have more points than the limit. That they're all given when they fit,
   and everything about their shape, is only tested.
-- No index or curve parameter goes out of range, apart from the checks below.
+- Every position that a ruler gives is on the path.
+- No index goes out of range, apart from those that are checked at run time, as below.
 
 ## What's checked at run time
 The proofs are about calls that return. A few internal assumptions are checked on every call, and
@@ -221,7 +223,8 @@ accepted, and that a ruler's table covers its path.
   pinholes with exact arithmetic, on paths that miss their cusps by anything from 1e-16 to 0.1.
 - That a ruler moves a distance onto a joint is tested from just inside and just outside its slack.
 - Nothing is proved about time. Patterns that repeat 1e12 times are tested, and so are lookups on tracks
-  that stand still for long. test/largest.stet runs a path of a million segments, where each call takes
-  under a second, or about two to stroke a million dashes or make ten million points. `nearest` can be
-  slower where a whole path is about equally near: from a circle's center, at the finest accuracy, it
-  takes about a second for each time that it goes round.
+  that stand still for long. test/largest.stet runs a circle of a million segments, where each call takes
+  up to about a second, or two to stroke a million dashes or make ten million points. Cusps and stops
+  are slower to measure: a million of them can take over 20 seconds and 4 GB. `nearest` can be slower
+  where a whole path is about equally near: from a circle's center, at the finest accuracy, it takes
+  about a second for each time that it goes round.
