@@ -42,3 +42,52 @@ one in README.md.
    takes over 20 s and 4.5 GB. README.md's times are for a smooth circle, which takes 0.35 s.
 6. **A late lap can miss a corner.** On the closed triangle (0, 0), (1, 0), (0.3, 0.7), 999 laps plus 1
    is at t = 1.6e-13 on the second side, so a split there would leave a stub.
+
+## 2027-01-07, at 6b9055f
+**Two bugs were found.** The code is still the same, so this review looked at one call's answer being fed
+to another, and at inputs that differ only by rounding. It used the library through `stet add`.
+
+### Bugs
+1. **Stroking can panic on a straight cubic that all but stops partway.**
+   - Input: the open cubic (0, 0), (278.6666666667, 0), (-278.6666666667, 0), (836, 0), and
+     `stroke(2, 0.1)`. Its control points are 836/3 and -836/3, as a file with ten decimals would hold them.
+   - Right answer: polygons that fill the rectangle from (0, -1) to (836, 1). README.md gives no reason to
+     refuse it, and says that halving reaches any tolerance that was accepted. With one decimal more or
+     fewer it's stroked, and as it stands it's measured, bounded and flattened.
+   - What it did: it panicked with "a tolerance that was accepted can be reached", which isn't a failure
+     that the caller can `catch`. So did `stroke_dashes([200, 10], 2, 0.1)`, round caps and joins, and
+     the three other widths and tolerances that I tried.
+   - Another input is the cubic (0, 0), (110.66666666667, 0), (55.33333333333, 0), (83, 0).
+   - Placing can make one from whole numbers. Close the path from (-40, -40) through the cubics
+     (-30, -30), (-50, -50), (-10, -10) and (40, -10), (10, 30), (10, 30). Place it with 0.3 and
+     (5000.5, 5000.5), then 0.3 and (-1496.55, -1496.55), then 3 and (0, 0). Stroking that, whole and
+     then dashed, with a width of a tenth of its length, gave the same panic.
+   - It's rare: 4 of about 45,000 straight cubics with a stop, rounded to between 10 and 14 decimals.
+2. **A longer distance can give an earlier position, so a section of no length is a whole lap.**
+   - Input: README.md's arch as a closed path, which is 300 long, with a ruler at 0.001, and
+     `path.section(ruler.position_at(94.6), ruler.position_at(946.0 * 0.1))`. The second distance is
+     94.60000000000001, which is the larger. The demo cuts by distance in this same way.
+   - Right answer: a dot, to within the accuracy, as it is when both are 94.6. The distances are in
+     order and 1.4e-14 apart, and the place is far from any joint or cusp.
+   - What it did: it gave a section that's 300 long, with no warning. The positions have
+     t = 0.46406188772524937 and then 0.46406188772524887. A trimmed outline would flash whole for a frame.
+   - On the open arch, the distances `30.4 + 0.9` (31.299999999999997) and 31.3 are in order too, and
+     their section fails with `BackwardSection`.
+   - Of 4,712 such pairs of sums of tenths, each given in order, 6 went wrong on the closed arch and 12
+     on the open one. I only saw it for distances that differ by rounding, even beside cusps.
+
+### What else was tried
+- Six million paths with cusps and stops, each put through up to three placings, splits, sections or
+  dashings, and then stroked, flattened, sampled and searched. This only looked for panics and refusals,
+  and found the one above.
+- About a million dash patterns, with dots, empty gaps and offsets, on placed closed rectangles in decimal
+  units, against a walk in whole numbers. Every dash had the right order, start and length.
+- 3,000 rulers, each placed 200 times in a row, up and down in size. They kept their accuracy.
+- A point type of whole numbers that owns a text, 0 and 1 samples, and the finest accuracy that `ruler`
+  and `nearest` offer when they refuse. Nothing was wrong.
+
+### For the owner to decide
+The six gaps above still stand, and README.md names this one too.
+7. **`nearest` is slow among many ties at a fine accuracy.** Take 10,000 laps of the arch, each coming
+   back along its base. From (50, 37.5), the center of the top's bend, it takes 5 s at 1e-9 and 0.13 s at
+   0.001. From (50, 100), it takes 0.02 s at 1e-9. The time grows in step with the laps.
