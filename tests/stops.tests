@@ -1,7 +1,10 @@
 // Strokes of straight curves that all but stop, where rounding decides whether they turn back.
 import bezier
+import math { tau }
+import random { Rng }
 import ./filling { covers_only }
 import ./shapes { Point2, plane, xy }
+import ./true_stroke { distance_to_edge, turned }
 
 fn cubic(a: Point2, b: Point2, c: Point2, d: Point2) -> bezier.Path<Point2> {
   plane.path(a, [:cubic_to(b, c, d)])
@@ -58,4 +61,76 @@ test "a path whose stop was blurred by placing it is stroked" {
     original.placed(0.3, xy(5000.5, 5000.5)).placed(0.3, xy(-1496.55, -1496.55)).placed(3, xy(0, 0))
   expect covers_only(path.stroke(2, 0.1), [xy(4, 4), xy(4, 5)], [xy(4, 10)])
   expect not path.ruler(0.001).stroke_dashes([10, 2], 2, 0.1).is_empty()
+}
+
+// Every multiple of this up to 2 is exact, so a generated curve is just what it's meant to be.
+const grain = F64.epsilon()
+
+fn in_grains(x: F64) -> F64 { (x / grain).round() * grain }
+
+// Where a curve stops, which is often at an end, or all but.
+fn some_t(edit rng: Rng) -> F64 {
+  t = if rng.below(2) == 0 { rng.float() } else { 0.1.pow(17.0 * rng.float()) }
+  if rng.below(2) == 0 { t } else { 1.0 - t }
+}
+
+// What counts as a standstill has to end somewhere, so this steps through every speed near 0.
+test "a straight cubic's stroke is a bar at any least speed, with discs only if it turns back" (
+  seed: u64,
+) {
+  var rng = random.new(seed)
+  (t, size) = (some_t(edit rng), 0.5 + rng.float())
+  for grains in -100..=100 {
+    // These are the steps between the control points, for a speed that falls to the least at t.
+    least = F64(grains) * grain
+    [first, middle, last] = [t * t, t * (t - 1.0), (t - 1.0) * (t - 1.0)].map(
+      step => in_grains(step * size) + least
+    ) else panic("three steps")
+
+    end = first + middle + last
+    path = cubic(xy(0, 0), xy(first, 0), xy(first + middle, 0), xy(end, 0))
+    never_turns_back = min(first, last) >= 0.0
+      and (middle >= 0.0 or math.exact_dot([first, -middle], [last, middle]) >= 0.0)
+    reach = if never_turns_back { 0.0 } else { 1.0 }
+    ruler = path.ruler(0.001)
+    for polygons in [path.stroke(2, 0.01), ruler.stroke_dashes([9, 1], 2, 0.01)] {
+      expect covers_only(polygons, [xy(0.01, 0.99), xy(end / 2.0, 0), xy(end - 0.01, -0.99)], [])
+      expect polygons.all(polygon => polygon.all(corner => {
+        -reach - 0.01 <= corner.x <= end + reach + 0.01 and corner.y.abs() <= 1.01
+      }))
+    }
+  }
+}
+
+test "a straight cubic's round stroke keeps its shape when a point is off by about rounding" (
+  seed: u64,
+) {
+  var rng = random.new(seed)
+  for _ in 0..100 {
+    (t, other_t) = (some_t(edit rng), if rng.below(2) == 0 { 1.0 } else { some_t(edit rng) })
+    var along: List<F64> = [0.0], x = 0.0
+    for step in [t * other_t, t * other_t - (t + other_t) / 2.0, (t - 1.0) * (other_t - 1.0)] {
+      x += step
+      along.push(x)
+    }
+
+    way = [xy(1, 0), xy(1, 1), xy(-1, 2), xy(0.3, 0.7)][rng.below(4)]
+    var points = along.map(distance => way * distance)
+    points[rng.below(4)] += xy(rng.float() - 0.5, rng.float() - 0.5) * 3e-14
+    if rng.below(2) == 0 { points.reverse() }
+
+    path = cubic(points[0], points[1], points[2], points[3])
+    spine = path.flatten(1e-4)
+    from = spine.min_by(point => point.dot(way)) else panic("an outline has corners")
+    to = spine.max_by(point => point.dot(way)) else panic("an outline has corners")
+    polygons = path.stroke(2, 0.01, :round, :round)
+    for i in 0..16 {
+      spoke = turned(xy(0.989, 0), tau * F64(i) / 16.0)
+      expect covers_only(polygons, [from + spoke, (from + to) * 0.5 + spoke, to + spoke], [])
+    }
+
+    expect polygons.all(
+      polygon => polygon.all(corner => distance_to_edge(corner, from, to) <= 1.01)
+    )
+  }
 }
