@@ -38,6 +38,8 @@
     still ends exactly at its start.
 15. A position names the same place on a placed path as on the original, scaled and moved, apart from
     rounding.
+16. Stroking a path or its dashes gives me polygons that keep my tolerance, or a refusal that
+    README.md lists. It never crashes.
 
 ## Other rules that a user would notice
 - The end of one segment and the start of the next are the same place. A cut there leaves no stub,
@@ -66,6 +68,7 @@
   joint. On a path of no length, its square is along the axes.
 - A curve that stops and goes on the same way has no cusp. A dash has a cusp's disc only if it goes
   past it, so for one that's meant to end there, the ruler's error decides.
+- Where a curve only turns back at about 1e-14 of its top speed, rounding decides whether that's a cusp.
 - A stroke ignores a swing of the pen that only comes from a control point being off by rounding,
   which is about 1e-14 of the curve's coordinates, and never more than a millionth of its size.
 - A stretch of path that's under about 1e-14 of its coordinates still has its caps and joins in a

@@ -203,8 +203,8 @@ These hold at any size:
 
 ## What's checked at run time
 The proofs are about calls that return. A few internal assumptions are checked on every call, and
-panic if they fail. The main ones are that halving reaches any tolerance or accuracy that was
-accepted, and that a ruler's table covers its path.
+panic if they fail. The main ones are that halving reaches any tolerance or accuracy that was accepted
+for an outline, a length or a nearest point, and that a ruler's table covers its path.
 
 ## What's only tested
 - Lengths, distances, samples, directions, nearest points and the placing of dashes are compared with
@@ -220,7 +220,8 @@ accepted, and that a ruler's table covers its path.
   paths, at sizes from 1e-200 to 1e90.
 - Strokes and stroked dashes are compared with a slow model of the true stroke, at sampled points, for
   the tolerance in both directions and for negative winding. Round strokes are searched for cracks and
-  pinholes with exact arithmetic, on paths that miss their cusps by anything from 1e-16 to 0.1.
+  pinholes with exact arithmetic, on paths that miss their cusps by anything from 1e-16 to 0.1. Straight
+  cubics are stroked at each least speed that's within rounding of a standstill.
 - That a ruler moves a distance onto a joint is tested from just inside and just outside its slack.
 - Nothing is proved about time. Patterns that repeat 1e12 times are tested, and so are lookups on tracks
   that stand still for long. test/largest.stet runs a circle of a million segments, where each call takes

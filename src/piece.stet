@@ -1,4 +1,4 @@
-// A piece of a curve that never stops between its ends, and how well two stations stand for it.
+// A piece of a curve from one standstill to the next, and how well two stations stand for it.
 import ./bounds
 import ./curve { Curve }
 import ./fill { Vector2 }
@@ -166,5 +166,6 @@ fn slope(rise: F64, run: F64) -> F64 {
 }
 
 // The speed at an end may be 1e-14 of the curve's, so it can take 47 halvings to get near enough
-// for the direction to settle, and 30 more to settle it for the widest pen.
+// for the direction to settle, and 30 more to settle it for the widest pen. A piece that still
+// isn't simple after this many has a cusp in it.
 pub const max_halvings = 128

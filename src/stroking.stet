@@ -120,11 +120,25 @@ fn Route.sweep(edit self, part: Piece, fill: Fill, pen: Pen, halvings_left: Size
     return fill.check_room(2 * @stations.size)
   }
 
-  if halvings_left == 0 { panic("a tolerance that was accepted can be reached") }
+  // A cusp that's on the edge of counting as a standstill can be left inside a piece. Halving then
+  // either closes in on it, until the piece is just a point, or lands right on it.
+  if halvings_left == 0 {
+    return @add_cusp(part.curve.end().xy(), part.end_direction(), pen)
+  }
 
   (first, second) = part.halves()
   @sweep(first, fill, pen, halvings_left - 1)
+  if first.end_direction().dot(second.start_direction()) < 0.0 {
+    @add_cusp(second.curve.start().xy(), second.start_direction(), pen)
+  }
+
   @sweep(second, fill, pen, halvings_left - 1)
+}
+
+fn Route.add_cusp(edit self, at: Vector2, leaving: Vector2, pen: Pen) {
+  edit last = @stations.last() else panic("a piece's start is already there")
+  last = station(last.at, last.arriving, leaving, :round, pen)
+  @cusps.push(at)
 }
 
 // A move or a turn that's about as small as rounding could come out backward. That would give the

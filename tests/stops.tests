@@ -3,7 +3,7 @@ import bezier
 import math { tau }
 import random { Rng }
 import ./filling { covers_only }
-import ./shapes { Point2, plane, xy }
+import ./shapes { Point2, at, plane, xy }
 import ./true_stroke { distance_to_edge, turned }
 
 fn cubic(a: Point2, b: Point2, c: Point2, d: Point2) -> bezier.Path<Point2> {
@@ -61,6 +61,19 @@ test "a path whose stop was blurred by placing it is stroked" {
     original.placed(0.3, xy(5000.5, 5000.5)).placed(0.3, xy(-1496.55, -1496.55)).placed(3, xy(0, 0))
   expect covers_only(path.stroke(2, 0.1), [xy(4, 4), xy(4, 5)], [xy(4, 10)])
   expect not path.ruler(0.001).stroke_dashes([10, 2], 2, 0.1).is_empty()
+}
+
+// Each overshoots and comes back to rest. Its end is off its line by just enough to hide the cusp.
+test "a cusp that's only found by halving has its disc" {
+  back = 1.0 / F64(each(14..40))
+  path = cubic(xy(back - 1.0, back - 1.0), xy(back, back), xy(0, 0), xy(7e-15, -7e-15))
+  cusp = path.point_at(at(0, 1.0 / (1.0 + 2.0 * back)))
+  rim = List.filled_by(16, i => turned(xy(1, 0), tau * F64(i) / 16.0))
+  expect covers_only(
+    path.stroke(20, 0.01),
+    rim.map(spoke => cusp + spoke * 9.98),
+    rim.map(spoke => cusp + spoke * 10.2),
+  )
 }
 
 // Every multiple of this up to 2 is exact, so a generated curve is just what it's meant to be.
