@@ -40,6 +40,8 @@
     rounding.
 16. Stroking a path or its dashes gives me polygons that keep my tolerance, or a refusal that
     README.md lists. It never crashes.
+17. A longer distance never gives an earlier position, by segment and then by t, except in passing a
+    closed path's start. This goes for placed rulers too.
 
 ## Other rules that a user would notice
 - The end of one segment and the start of the next are the same place. A cut there leaves no stub,

@@ -124,6 +124,8 @@ curve gives one plain outline. If it's closed, that has an outer edge and a cloc
 - If a closed path's last point misses its start by no more than 1e-14 of its largest coordinate, on
   every axis, it's moved onto the start, and no line is added. Points just before it that are at
   exactly the same place move with it, control points included. Every other point is kept exactly.
+- However close two distances are, the longer never gives an earlier position, by segment and then by
+  t, except where travel passes a closed path's start. They may give the same one.
 - A ruler's distance that misses a joint or an end by no more than 1e-14 of the path's length, or of
   its largest coordinate if that's more, counts as the nearest one's exact distance. So a split there
   leaves no stub, and travel has a jump that small.
@@ -222,6 +224,8 @@ for an outline, a length or a nearest point, and that a ruler's table covers its
   the tolerance in both directions and for negative winding. Round strokes are searched for cracks and
   pinholes with exact arithmetic, on paths that miss their cusps by anything from 1e-16 to 0.1. Straight
   cubics are stroked at each least speed that's within rounding of a standstill.
+- That a longer distance never gives an earlier position is tested down to neighboring floats, around
+  joints, cusps and other places, on placed rulers and on later laps.
 - That a ruler moves a distance onto a joint is tested from just inside and just outside its slack.
 - Nothing is proved about time. Patterns that repeat 1e12 times are tested, and so are lookups on tracks
   that stand still for long. test/largest.stet runs a circle of a million segments, where each call takes

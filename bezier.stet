@@ -484,7 +484,8 @@ BadDistance is Shown {
 }
 
 // Returns the place that's this far from the start. A distance that's negative or more than the
-// length goes on round a closed path, and stops at the end of an open one.
+// length goes on round a closed path, and stops at the end of an open one. A longer distance never
+// gives an earlier position, except in passing a closed path's start.
 //
 // A distance that only misses a joint or an end by rounding counts as the nearest one's exactly.
 // That's up to 1e-14 of the path's length, or of its largest coordinate if that's more.

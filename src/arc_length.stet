@@ -5,6 +5,7 @@ import ./chain { Chain, Position }
 import ./curve { Fraction, between }
 import ./precision { TooFine }
 import ./quadrature
+import ./solving { Bracket, Mark }
 import ./velocity { Velocity }
 
 // One curve's stretch from t = low to t = high, and how far along the chain its two ends are.
@@ -196,7 +197,8 @@ pub fn Measured.distance_at(self, position: Position) -> F64 {
   min(span.start + quadrature.length(span.velocity(@chain), span.low, t), span.end)
 }
 
-// Returns the place that's this far along the chain, or the end that the distance is beyond.
+// Returns the place that's this far along the chain, or the end that the distance is beyond. A
+// longer distance never gives an earlier one.
 pub fn Measured.position_at(self, distance: F64) -> Position {
   claim @chain.has(result)
 
@@ -233,32 +235,17 @@ fn Span.velocity(self, chain: Chain) -> Velocity {
   Velocity.of(chain.curves.get(@segment) else panic("a span is on one of the curves"))
 }
 
-// Newton's method usually takes three or four steps. If it stalls, as it may beside a cusp, there
-// are enough bisections after it to use up an F64's digits.
-const newton_steps = 10
-const bisection_steps = 54
-
 // Finds the t at which a span reaches a distance. It works to the limit of rounding, whatever the
 // accuracy, since an error here would differ from one frame to the next, and show as jitter.
 fn solve(velocity: Velocity, span: Span, distance: F64) -> Fraction {
-  if distance == span.end { return span.high }
+  // A placed table's span can be longer than its stretch of the curve.
+  (goal, length) = (distance - span.start, quadrature.length(velocity, span.low, span.high))
+  if distance == span.end or goal >= length { return span.high }
 
-  var low: Fraction = span.low, high: Fraction = span.high
-  share = (distance - span.start) / (span.end - span.start)
-  var t: Fraction = guess_between(low, high, low + (high - low) * share)
-  for step in 0..newton_steps + bisection_steps {
-    excess = quadrature.length(velocity, span.low, t) - (distance - span.start)
-    if excess.abs() <= 4.0 * F64.epsilon() * span.end { break }
-    if excess < 0.0 { low = t } else { high = t }
-
-    newton = t - excess / velocity.at(t).length()
-    t = if step < newton_steps { guess_between(low, high, newton) } else { between(low, high, 0.5) }
-  }
-
-  t
-}
-
-// Bisects in place of a guess that's outside the range where the answer is known to be.
-fn guess_between(low: Fraction, high: Fraction, guess: F64) -> Fraction {
-  if low <= guess <= high { guess } else { between(low, high, 0.5) }
+  whole = Bracket { low: Mark { t: span.low, length: 0.0 }, high: Mark { t: span.high, length } }
+  acceleration =
+    max(velocity.acceleration_at(span.low).length(), velocity.acceleration_at(span.high).length())
+  solving.solve(whole, goal, acceleration, F64.epsilon() * span.end, t => {
+    quadrature.length(velocity, span.low, t)
+  })
 }
