@@ -340,6 +340,7 @@ pub fn Path.flatten(self, tolerance: F64) -> List<Point> fails TooFine {
   spec size = bounds.largest_coordinate(@chain.curves)
 
   claim succeeds == (tolerance >= size * 1e-12 and tolerance >= 1e-100)
+  claim if succeeds { result.size <= default_point_limit }
   claim if succeeds {
     corners = flattening.flatten(@chain, tolerance)
     textbook.keeps_tolerance(corners, @chain.curves, tolerance)
