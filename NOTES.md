@@ -42,6 +42,9 @@
     README.md lists. It never crashes.
 17. A longer distance never gives an earlier position, by segment and then by t, except in passing a
     closed path's start. This goes for placed rulers too.
+18. Flattening gives me every point or refuses. It never gives more than my limit, and never refuses
+    for the limit when they fit, or when the tolerance is too fine. A refusal costs no more time or
+    memory than making the limit's worth of points.
 
 ## Other rules that a user would notice
 - The end of one segment and the start of the next are the same place. A cut there leaves no stub,

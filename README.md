@@ -57,7 +57,7 @@ one, with t from 0 to 1. bezier.stet describes each call in full.
 | `path.split(position)`, `section(start, end)` | Its two halves, or the part between two positions |
 | `path.placed(scale, offset)` | A copy that's scaled and then moved |
 | `path.bounds()` | The smallest box around the curve itself |
-| `path.flatten(tolerance)` | The corners of a polyline |
+| `path.flatten(tolerance, point_limit)` | The corners of a polyline |
 | `path.stroke(width, tolerance, cap, join, miter_limit, point_limit)` | Polygons that fill its stroke |
 | `path.nearest(target, accuracy)` | The nearest point, with its position and distance |
 | `path.length(accuracy)` | Its length |
@@ -107,7 +107,7 @@ curve gives one plain outline. If it's closed, that has an outer edge and a cloc
   a dot's square faces the way that the path is going. A width of 0 gives no polygons.
 - `BadStroke` is for a width that isn't from 0 to 1e100, a miter limit that isn't at least 1, or a path
   whose points don't all have the same z. The polygons keep that z.
-- `TooFine` is for a tolerance that `flatten` would refuse, or that's under 1e-9 of the width.
+- `TooFine` is for a tolerance that's too fine for `flatten`, or that's under 1e-9 of the width.
 - `TooManyPoints` is for more points in all than `point_limit`, which is 10,000,000 unless you give
   another. It comes after any other failure, including dashing's `BadPattern`, and costs no more than
   making that many points and the dashes would.
@@ -135,6 +135,9 @@ curve gives one plain outline. If it's closed, that has an outer edge and a cloc
 - A coordinate fails with `BadCoordinate` unless it's between -1e100 and 1e100.
 - Where a curve bulges out to a side of its bounds, that side is rounded outward by about 1e-14 of
   the coordinates, so the arch above has a top a hair over 75.
+- Flattening fails with `TooManyPoints` if you'd get more points than `point_limit`, counting a closed
+  path's repeated first one. That's 10,000,000 unless you give another. `TooFine` comes first, and a
+  refusal costs no more than making the limit's worth of points. Strokes only have their own limit.
 - Dashing fails with `:too_many_dashes(limit)`, a case of `BadPattern`, if you'd get more than the
   limit. That's 1,000,000 unless you give another, and a dash takes about 400 bytes. Dashes that are
   joined count once. The time that dashing takes goes with the number of dashes that you get, or with
@@ -191,6 +194,8 @@ These hold at any size:
   it. The pieces come from halving the path's segments, in order, with none left out.
 - `path`, `closed_path`, `path.point_at`, `split`, `section` and `flatten` refuse exactly the
   coordinates, positions and tolerances that they say they do.
+- `flatten` never gives more points than the limit. It refuses for the limit just when the whole
+  outline has more, and the tolerance isn't too fine.
 - A nearest point is the path's point at the position that comes with it, and its distance is that
   point's. That no other point is nearer is only tested.
 - The distances at which dashes are laid are on the path, in order, and don't overlap. That they

@@ -332,27 +332,32 @@ pub fn Path.bounds(self) -> Bounds<Point> {
   Bounds { min: @space.build(extent.min), max: @space.build(extent.max) }
 }
 
+// A fine tolerance or a pattern from a file can ask for billions of points.
+const default_point_limit = 10_000_000
+
 // Returns the corners of a polyline that's within the tolerance of the path. It has every joint,
 // and runs from the start to the end, so a closed path's first point is repeated as its last.
 //
 // A tolerance is refused if it's less than 1e-12 of the path's largest coordinate, or than 1e-100.
-pub fn Path.flatten(self, tolerance: F64) -> List<Point> fails TooFine {
+// If it isn't, more points than the limit fail with TooManyPoints. Finding that out costs no more
+// than the limit's worth of points would.
+pub fn Path.flatten(self, tolerance: F64, point_limit: Size = default_point_limit) -> List<Point>
+    fails TooFine | TooManyPoints {
   spec size = bounds.largest_coordinate(@chain.curves)
+  spec count = flattening.point_count(@chain.curves, tolerance)
 
-  claim succeeds == (tolerance >= size * 1e-12 and tolerance >= 1e-100)
-  claim if succeeds { result.size <= default_point_limit }
+  claim (fails TooFine) != (tolerance >= size * 1e-12 and tolerance >= 1e-100)
+  claim if not (fails TooFine) { succeeds == (count <= point_limit) }
+  claim if succeeds { result.size == count and result.size <= point_limit }
   claim if succeeds {
-    corners = flattening.flatten(@chain, tolerance)
+    corners = flattening.flatten(@chain, tolerance, point_limit)
     textbook.keeps_tolerance(corners, @chain.curves, tolerance)
       and result.size == corners.size
       and every i, corner in corners { identical(result[i], @space.build(corner)) }
   }
 
-  flattening.flatten(@chain, tolerance).map(corner => @space.build(corner))
+  flattening.flatten(@chain, tolerance, point_limit).map(corner => @space.build(corner))
 }
-
-// A fine tolerance or a pattern from a file can ask for billions of points.
-const default_point_limit = 10_000_000
 
 // Returns polygons that fill the path's stroke, to within the tolerance. Each ends with its first
 // point. Fill them together, wherever their winding number isn't zero. It's never negative, taking
@@ -364,8 +369,8 @@ const default_point_limit = 10_000_000
 // length gives just its caps, and a width of 0 gives nothing.
 //
 // A width has to be from 0 to 1e100, a miter limit at least 1, and the path's z the same
-// throughout. A tolerance is refused if `flatten` would refuse it, or if it's less than 1e-9 of the
-// width. If there's no other fault, more points in all than the limit fail with TooManyPoints.
+// throughout. A tolerance is refused if it's too fine for `flatten`, or if it's less than 1e-9 of
+// the width. If there's no other fault, more points in all than the limit fail with TooManyPoints.
 pub fn Path.stroke(
   self,
   width: F64,

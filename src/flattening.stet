@@ -2,6 +2,7 @@
 import ./bounds
 import ./chain { Chain }
 import ./curve { Curve, Fraction, Vector, fraction_along }
+import ./fill { TooManyPoints }
 import ./precision { TooFine }
 import ./proofs/outlining
 import ./textbook
@@ -10,10 +11,13 @@ import ./textbook
 // the finest tolerance.
 pub const max_halvings = 40
 
-pub fn flatten(chain: Chain, tolerance: F64) -> List<Vector> fails TooFine {
+pub fn flatten(chain: Chain, tolerance: F64, limit: Size) -> List<Vector>
+    fails TooFine | TooManyPoints {
   spec size = bounds.largest_coordinate(chain.curves)
 
-  claim succeeds == (tolerance >= size * 1e-12 and tolerance >= 1e-100)
+  claim (fails TooFine) != (tolerance >= size * 1e-12 and tolerance >= 1e-100)
+  claim if not (fails TooFine) { succeeds == (point_count(chain.curves, tolerance) <= limit) }
+  claim if succeeds { result.size == point_count(chain.curves, tolerance) }
   claim if succeeds {
     result.size > 0
       and identical(result[0], chain.start())
@@ -26,26 +30,48 @@ pub fn flatten(chain: Chain, tolerance: F64) -> List<Vector> fails TooFine {
 
   precision.check_tolerance(tolerance, bounds.largest_coordinate(chain.curves))
 
-  var corners: List<Vector> = [chain.start()]
-  for curve in chain.curves { add_corners(edit corners, curve, tolerance, max_halvings) }
+  var corners = List<Vector>()
+  add_corner(edit corners, chain.start(), limit)
+  for curve in chain.curves {
+    add_corners(edit corners, curve, tolerance, limit, max_halvings)
+  }
 
   corners
 }
 
 // Adds every corner but the piece's start, which is already there.
 // allow(deep-input): halvings_left starts at max_halvings.
-fn add_corners(edit corners: List<Vector>, piece: Curve, tolerance: F64, halvings_left: Size) {
+fn add_corners(
+  edit corners: List<Vector>,
+  piece: Curve,
+  tolerance: F64,
+  limit: Size,
+  halvings_left: Size,
+) fails TooManyPoints {
   decreases halvings_left
 
-  claim corners.size > old corners.size and identical(corners[..old corners.size], old corners)
-  claim outlines(corners[old corners.size..], piece, tolerance, halvings_left)
+  spec total = old corners.size + edge_count(piece, tolerance, halvings_left)
 
-  if is_flat(piece, tolerance) { return corners.push(piece.end()) }
+  claim succeeds == (total <= limit)
+  claim if succeeds {
+    corners.size == total and identical(corners[..old corners.size], old corners)
+  }
+
+  claim if succeeds {
+    outlines(corners[old corners.size..], piece, tolerance, halvings_left)
+  }
+
+  if is_flat(piece, tolerance) { return add_corner(edit corners, piece.end(), limit) }
   if halvings_left == 0 { panic("a tolerance that was accepted can be reached") }
 
   (first, second) = piece.split(0.5)
-  add_corners(edit corners, first, tolerance, halvings_left - 1)
-  add_corners(edit corners, second, tolerance, halvings_left - 1)
+  add_corners(edit corners, first, tolerance, limit, halvings_left - 1)
+  add_corners(edit corners, second, tolerance, limit, halvings_left - 1)
+}
+
+fn add_corner(edit corners: List<Vector>, corner: Vector, limit: Size) fails TooManyPoints {
+  if corners.size >= limit { fail TooManyPoints { limit } }
+  corners.push(corner)
 }
 
 // Each point of a curve is a weighted average of its control points, so it's no further from the
@@ -72,6 +98,21 @@ fn is_near_chord(point: Vector, start: Vector, end: Vector, tolerance: F64) -> B
 }
 
 // The claims above are written in terms of these definitions, which are never compiled.
+
+// How many points the whole outline has, whatever the limit.
+pub spec fn point_count(curves: [Curve], tolerance: F64) -> Int {
+  1 + curves.sum(curve => edge_count(curve, tolerance, max_halvings))
+}
+
+spec fn edge_count(piece: Curve, tolerance: F64, halvings_left: Int) -> Int {
+  decreases halvings_left
+
+  claim result > 0
+
+  if halvings_left <= 0 or is_flat(piece, tolerance) { return 1 }
+  edge_count(piece.split(0.5).0, tolerance, halvings_left - 1)
+    + edge_count(piece.split(0.5).1, tolerance, halvings_left - 1)
+}
 
 // The corners come in one run for each curve, in order, and each run outlines its curve.
 pub spec fn outlines_all(corners: [Vector], curves: [Curve], tolerance: F64) -> Bool {

@@ -134,6 +134,23 @@ fn check_finest_outline() {
   })
 }
 
+fn check_longest_outline() {
+  there = Segment<Point>.cubic_to(xy(0, 100), xy(100, 100), xy(100, 0))
+  back = Segment<Point>.cubic_to(xy(100, 100), xy(0, 100), xy(0, 0))
+  arches = plane.path(xy(0, 0), List.filled_by(1_000, i => if i % 2 == 0 { there } else { back }))
+  check("too many corners", () => {
+    _ = arches.flatten(1e-10) catch bezier.TooManyPoints(refusal) {
+      return refusal.limit == 10_000_000
+    }
+
+    false
+  })
+
+  check("more corners than the usual limit", () => {
+    arches.flatten(1e-6, point_limit: 20_000_000).size > 10_000_000
+  })
+}
+
 fn check_most_points() {
   line = plane.path(xy(0, 0), [:line_to(xy(4e6, 0))]).ruler(0.001)
   check("ten million points", () => {
@@ -146,5 +163,6 @@ fn main() {
   check_long_path(1_000_000)
   check_long_pause(1_000_000)
   check_finest_outline()
+  check_longest_outline()
   check_most_points()
 }

@@ -26,5 +26,7 @@ test "each refusal says what was wrong" {
   expect message(() => world.path(xyz(0, 0, 0), [:line_to(xyz(1, 0, 1))]).stroke(1, 0.1))
     == "a path can't be stroked unless all of its points have the same z"
   expect message(() => path.stroke(1, 0.1, point_limit: 4))
-    == "this stroke would have more points than the limit of 4"
+    == "this would give more points than the limit of 4"
+  expect message(() => path.flatten(0.1, point_limit: 4))
+    == "this would give more points than the limit of 4"
 }
