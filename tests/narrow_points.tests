@@ -1,7 +1,7 @@
 // Placing with point types that hold less than an F64 does.
-import bezier { BadCoordinate, Space }
-import vectors { Vec2, vec2 }
-import ./shapes { arch, xy }
+import bezier { BadCoordinate, BadScale, Segment, Space, TooFine }
+import vectors { Axis, Vec2, Vec3, vec2, vec3 }
+import ./shapes { GridPoint, Point3, Shape, arch, xy }
 
 type Single = Vec2<F32>
 
@@ -25,4 +25,47 @@ test "a placed point that's too large for the point type is refused, even a cont
 test "one that the point type can hold is placed" {
   expect single_arch().placed(1e36, single(0, 0)).end() == single(1e38, 0)
   expect (arch().placed(1e37, xy(0, 0)).end() - xy(1e39, 0)).length() <= 1e24
+}
+
+type Single3 = Vec3<F32>
+
+fn coordinate(point: Single3, axis: Axis) -> F64 { point.component(axis) }
+fn single_3d(x: F64, y: F64, z: F64) -> Single3 { vec3(F32(x), F32(y), F32(z)) }
+fn narrowed(point: Point3) -> Single3 { single_3d(point.x, point.y, point.z) }
+
+const singles_3d =
+  Space<Single3>.new_3d(coordinate(_, 0), coordinate(_, 1), coordinate(_, 2), single_3d)
+
+fn new_path(original: bezier.Path<Point3>) -> bezier.Path<Single3> fails BadCoordinate {
+  segments: List<Segment<Single3>> = original.segments().map(segment => match segment {
+    :line_to(a) => :line_to(narrowed(a))
+    :quadratic_to(a, b) => :quadratic_to(narrowed(a), narrowed(b))
+    :cubic_to(a, b, c) => :cubic_to(narrowed(a), narrowed(b), narrowed(c))
+  })
+
+  singles_3d.path(narrowed(original.start()), segments)
+}
+
+fn refused_coordinate<T>(call: fn() -> T fails BadScale | BadCoordinate | TooFine) -> F64? {
+  _ = call() catch BadCoordinate(refusal) { return refusal.value }
+  none
+}
+
+// The largest F32 is about 3.4e38, so at these scales only some of the grid fits.
+test "placing refuses just what a new path of the placed points would" (
+  shape: Shape,
+  to: GridPoint,
+) {
+  grid = Shape { ..shape, frame: :whole }
+  (scale, offset) = (each(7e37, 1.2e38, 2e38, 4e38), narrowed(grid.place(to) * 1e38))
+  wide = grid.path().placed(scale, vec3(F64(offset.x), F64(offset.y), F64(offset.z)))
+  expected = refused_coordinate(() => new_path(wide))
+
+  path = new_path(grid.path())
+  ruler = path.ruler(1e30)
+  expect refused_coordinate(() => path.placed(scale, offset)) == expected
+  expect refused_coordinate(() => ruler.placed(scale, offset)) == expected
+  if expected is none {
+    expect path.placed(scale, offset).segments() == new_path(wide).segments()
+  }
 }
