@@ -1,11 +1,7 @@
 # Notes
 
 ## Open questions about the spec
-- **Does a placed ruler's accuracy grow with the scale?** We take it that it doesn't: 0.001 is still
-  0.001 in the new units, since rules 2 and 5 promise the accuracy that was asked for. So where the old
-  distances times the scale might miss it, as after a large enlargement, the copy is measured again.
-  Where `ruler` would refuse that accuracy for the placed path, placing fails with `TooFine`. The
-  ticket asks for neither. If the accuracy may grow, enlarging alone would never need them.
+None.
 
 ## Rules that must always hold
 1. A flattened outline never strays from the true curve by more than my tolerance, apart from
@@ -80,5 +76,7 @@
   stroke, but no area between them.
 - Placing's faults are reported in this order: scale, offset, the placed points from the start on, and
   a ruler's accuracy.
+- A placed point that's out of range as an F64 is refused with that value, whatever my point type would
+  make of it. One that's in range keeps all of its F64 digits.
 - A segment that placing rounds to a single point stays, as a segment of no length.
 - A placed ruler's slacks go by the placed path's length and coordinates, and not by the original's.

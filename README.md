@@ -86,7 +86,8 @@ and dash patterns are in the new units.
 - Otherwise, placing a long track's ruler takes from about a tenth of the time that measuring did, if
   it's twisty, to most of that time, if it's all but straight between joints and was quick to measure.
 - `BadScale` is for a scale that isn't a finite number above 0, and comes first.
-- `BadCoordinate` is for an offset or a placed point that a new path would refuse.
+- `BadCoordinate` is for an offset or a placed point that a new path would refuse, control points
+  included, as your point type holds it. So with F32 points, nothing is placed beyond about 3.4e38.
 - `TooFine` is for a ruler whose accuracy `path.ruler` would refuse for the placed path, such as 0.001
   beyond a coordinate of 1e9.
 
@@ -118,6 +119,8 @@ curve gives one plain outline. If it's closed, that has an outer edge and a cloc
   less than 1e-100. The failure has the finest that would be accepted.
 - The work is done in F64. If your points are F32 or whole numbers, their own rounding comes on top,
   and a tolerance that's finer than they are isn't refused.
+- Only placing checks that your point type can hold the points that it makes. Other calls don't, so a
+  stroke that's wide enough to reach beyond about 3.4e38 has infinite corners if your points are F32.
 - On a closed path, a ruler's accuracy holds for 1,000 laps in either direction, if it's at least
   1,000 times the finest. A finer one holds for at least one lap. Each further lap adds the error in
   the length.
@@ -186,8 +189,9 @@ These hold at any size:
 - A placed path, or a placed ruler's, has the same kinds of segments in the same order, with each point
   scaled and moved, and is closed just when the original is.
 - `path.placed` and `ruler.placed` refuse exactly the scales and coordinates that they say they do, the
-  scale first. A ruler is never placed where `path.ruler` would refuse its accuracy. That it's placed
-  everywhere else, and that its distances meet that accuracy, are only tested.
+  scale first. That includes a point that's only out of range once your type holds it. A ruler is never
+  placed where `path.ruler` would refuse its accuracy. That it's placed everywhere else, and that its
+  distances meet that accuracy, are only tested.
 - A split keeps every other segment as it was, and its halves meet exactly, at the point of the
   position that you gave, even at a joint.
 - Each edge of an outline is the chord of a piece whose control points are within the tolerance of

@@ -17,7 +17,7 @@ import ./src/fill { Fill }
 import ./src/flattening
 import ./src/nearest
 import ./src/pen { Pen }
-import ./src/placing
+import ./src/placing { Placement }
 import ./src/precision
 import ./src/proofs/points
 import ./src/proofs/tracing
@@ -81,9 +81,7 @@ fn Space.locate(self, point: Point) -> Vector fails BadCoordinate {
   claim if succeeds { identical(result, @read(point)) }
 
   at = @read(point)
-  precision.check_coordinate(at.x)
-  precision.check_coordinate(at.y)
-  precision.check_coordinate(at.z)
+  precision.check_point(at)
   at
 }
 
@@ -298,7 +296,7 @@ pub fn Path.section(self, start: Position, end: Position) -> Path<Point>
 // the offset. It has the same segments, so a position names the same place on both.
 //
 // The scale has to be finite and above 0, which is checked first. The offset and the placed points
-// are refused if a new path would refuse them.
+// are refused if a new path would refuse them, as your point type holds them.
 pub fn Path.placed(self, scale: F64, offset: Point) -> Path<Point> fails BadScale | BadCoordinate {
   claim (fails BadScale) != (0.0 < scale < F64.infinity())
   claim if 0.0 < scale < F64.infinity() { succeeds == @space.can_place(@chain, scale, offset) }
@@ -308,11 +306,18 @@ pub fn Path.placed(self, scale: F64, offset: Point) -> Path<Point> fails BadScal
   }
 
   placing.check_scale(scale)
-  Path { space: @space, chain: placing.place(@chain, scale, @space.locate(offset)) }
+  Path { space: @space, chain: @space.placement(scale, offset).place(@chain) }
+}
+
+fn Space.placement(self, scale: F64, offset: Point) -> Placement<Point> fails BadCoordinate {
+  Placement { scale, offset: @locate(offset), read: @read, build: @build }
 }
 
 spec fn Space.can_place(self, original: Chain, scale: F64, offset: Point) -> Bool {
-  @accepts(offset) and placing.can_place(original, scale, @read(offset))
+  @accepts(offset)
+    and Placement<Point> { scale, offset: @read(offset), read: @read, build: @build }.can_place(
+      original
+    )
 }
 
 // The lowest and the highest corner of a box whose sides run along the axes.
@@ -476,7 +481,7 @@ pub fn Ruler.placed(self, scale: F64, offset: Point) -> Ruler<Point>
   }
 
   placing.check_scale(scale)
-  placed = placing.place(@measured.chain, scale, @space.locate(offset))
+  placed = @space.placement(scale, offset).place(@measured.chain)
   Ruler { space: @space, measured: @measured.for_placed(placed, scale) }
 }
 

@@ -70,13 +70,19 @@ test "a table that's placed again and again has error bounds within the first ac
 test "a closed chain that's moved to where its accuracy is no longer the finest gets 1,000 laps" {
   (start, away) = (Vector.zero(), vec3(1e9, 0.0, 0.0))
   drop = chain.closed([:cubic(start, vec3(90.0, 5.0, 0.0), vec3(70.0, 30.0, 0.0), start)])
-  distant = measure(placing.place(drop, 1.0, away), 0.002)
+  distant = measure(place(drop, 1.0, away), 0.002)
   expect 1000.0 * distant.error_bound() > 0.002
   expect 1000.0 * distant.placed(1.0, -away).error_bound() <= 0.002
 }
 
+fn same(point: Vector) -> Vector { point }
+
+fn place(original: Chain, scale: F64, offset: Vector) -> Chain {
+  placing.Placement<Vector> { scale, offset, read: same, build: same }.place(original)
+}
+
 fn Measured.placed(self, scale: F64, offset: Vector) -> Measured {
-  @for_placed(placing.place(@chain, scale, offset), scale)
+  @for_placed(place(@chain, scale, offset), scale)
 }
 
 fn Measured.error_bound(self) -> F64 {

@@ -1,4 +1,5 @@
 // What F64 arithmetic can and can't do for this package.
+import ./curve { Vector }
 
 // Distances are squared and added up, and this leaves room for that below F64's largest value.
 pub const max_coordinate = 1e100
@@ -12,7 +13,13 @@ BadCoordinate is Shown {
   }
 }
 
-pub fn check_coordinate(value: F64) fails BadCoordinate {
+pub fn check_point(point: Vector) fails BadCoordinate {
+  check_coordinate(point.x)
+  check_coordinate(point.y)
+  check_coordinate(point.z)
+}
+
+fn check_coordinate(value: F64) fails BadCoordinate {
   claim succeeds == (-1e100 <= value <= 1e100)
 
   if not (value.abs() <= max_coordinate) { fail BadCoordinate { value } }

@@ -27,6 +27,21 @@ test "one that the point type can hold is placed" {
   expect (arch().placed(1e37, xy(0, 0)).end() - xy(1e39, 0)).length() <= 1e24
 }
 
+test "placing's faults keep their order, and the first bad point is the one that's reported" {
+  expect single_arch().placed(F64.infinity(), single(1e39, 0)) fails BadScale { .. }
+  expect refused_coordinate(() => single_arch().placed(1e37, single(-1e39, 0))) == -F64.infinity()
+
+  // The start is only too large for an F32, and the end is too large for any path.
+  line = singles.path(single(-1, 0), [:line_to(single(100, 0))])
+  expect refused_coordinate(() => line.placed(1e99, single(0, 0))) == -F64.infinity()
+  expect single_arch().ruler(0.001).placed(1e36, single(0, 0)) fails TooFine { .. }
+}
+
+test "a placed path keeps the digits that its point type rounds away" {
+  (away, back) = (single(1e9, 0), single(-1e9, 0))
+  expect single_arch().placed(1, away).placed(1, back).segments() == single_arch().segments()
+}
+
 type Single3 = Vec3<F32>
 
 fn coordinate(point: Single3, axis: Axis) -> F64 { point.component(axis) }
