@@ -139,8 +139,9 @@ curve gives one plain outline. If it's closed, that has an outer edge and a cloc
 - Where a curve bulges out to a side of its bounds, that side is rounded outward by about 1e-14 of
   the coordinates, so the arch above has a top a hair over 75.
 - Flattening fails with `TooManyPoints` if you'd get more points than `point_limit`, counting a closed
-  path's repeated first one. That's 10,000,000 unless you give another. `TooFine` comes first, and a
-  refusal costs no more than making the limit's worth of points. Strokes only have their own limit.
+  path's repeated first one. That's 10,000,000 unless you give another. `TooFine` comes first, which
+  takes one look at each segment. After that, a refusal costs no more than making the limit's worth of
+  points. Strokes only have their own limit.
 - Dashing fails with `:too_many_dashes(limit)`, a case of `BadPattern`, if you'd get more than the
   limit. That's 1,000,000 unless you give another, and a dash takes about 400 bytes. Dashes that are
   joined count once. The time that dashing takes goes with the number of dashes that you get, or with
@@ -232,7 +233,8 @@ for an outline, a length or a nearest point, and that a ruler's table covers its
 - Strokes and stroked dashes are compared with a slow model of the true stroke, at sampled points, for
   the tolerance in both directions and for negative winding. Round strokes are searched for cracks and
   pinholes with exact arithmetic, on paths that miss their cusps by anything from 1e-16 to 0.1. Straight
-  cubics are stroked at each least speed that's within rounding of a standstill.
+  cubics are stroked at each least speed that's within rounding of a standstill. That stroking never
+  crashes is tested in these ways, and isn't proved.
 - That a longer distance never gives an earlier position is tested down to neighboring floats, around
   joints, cusps and other places, on placed rulers and on later laps.
 - That a ruler moves a distance onto a joint is tested from just inside and just outside its slack.

@@ -314,10 +314,8 @@ fn Space.placement(self, scale: F64, offset: Point) -> Placement<Point> fails Ba
 }
 
 spec fn Space.can_place(self, original: Chain, scale: F64, offset: Point) -> Bool {
-  @accepts(offset)
-    and Placement<Point> { scale, offset: @read(offset), read: @read, build: @build }.can_place(
-      original
-    )
+  placement = Placement<Point> { scale, offset: @read(offset), read: @read, build: @build }
+  @accepts(offset) and placement.can_place(original)
 }
 
 // The lowest and the highest corner of a box whose sides run along the axes.

@@ -2,7 +2,7 @@
 import bezier
 import math { tau }
 import random { Rng }
-import ./filling { covers_only }
+import ./filling { covers_only, point_count }
 import ./shapes { Point2, at, plane, xy }
 import ./true_stroke { distance_to_edge, turned }
 
@@ -74,6 +74,13 @@ test "a cusp that's only found by halving has its disc" {
     rim.map(spoke => cusp + spoke * 9.98),
     rim.map(spoke => cusp + spoke * 10.2),
   )
+}
+
+test "the limit on points is exact for such a stroke too" {
+  whole = hesitant().stroke(2, 0.1)
+  count = Size(point_count(whole))
+  expect hesitant().stroke(2, 0.1, point_limit: count) == whole
+  expect hesitant().stroke(2, 0.1, point_limit: count - 1) fails bezier.TooManyPoints { .. }
 }
 
 // Every multiple of this up to 2 is exact, so a generated curve is just what it's meant to be.
