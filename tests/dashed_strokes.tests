@@ -85,3 +85,43 @@ test "a dashed stroke has the refusals of both, and the limit on points comes la
   slope = world.path(xyz(0, 0, 0), [:line_to(xyz(9, 0, 0)), :line_to(xyz(9, 0, 1))]).ruler(1e-6)
   expect slope.stroke_dashes([1, 100], width, 0.01) fails BadStroke.not_level
 }
+
+test "a dashed stroke's faults come one at a time, in order" {
+  slope = world.path(xyz(0, 0, 0), [:line_to(xyz(1, 0, 1))]).ruler(0.001)
+  expect slope.stroke_dashes(
+    [-1],
+    -1,
+    0,
+    miter_limit: 0.5,
+    point_limit: 0,
+  ) fails BadStroke.bad_width(_)
+  expect slope.stroke_dashes(
+    [-1],
+    2,
+    0,
+    miter_limit: 0.5,
+    point_limit: 0,
+  ) fails BadStroke.bad_miter_limit(_)
+  expect slope.stroke_dashes([-1], 2, 0, point_limit: 0) fails BadStroke.not_level
+
+  level = world.path(xyz(0, 0, 0), [:line_to(xyz(1, 0, 0))]).ruler(0.001)
+  expect level.stroke_dashes([-1], 2, 0, point_limit: 0) fails TooFine { finest, .. }
+    and finest == 2e-9
+  expect level.stroke_dashes([-1], 2, 0.1, point_limit: 0) fails BadPattern.bad_length(length)
+    and length == -1.0
+  expect level.stroke_dashes([1], 2, 0.1, point_limit: 0) fails TooManyPoints { limit: 0 }
+}
+
+test "the finest tolerance goes by the whole path, even if the only dash is near the origin" {
+  ruler = plane.path(xy(0, 0), [:line_to(xy(1e6, 0))]).ruler(0.001)
+  expect ruler.stroke_dashes([1, 2e6], 2, 1e-7) fails TooFine { finest, .. } and finest == 1e-6
+  expect ruler.stroke_dashes([1, 2e6], 2, 1e-5)
+    == [[xy(0, -1), xy(1, -1), xy(1, 1), xy(0, 1), xy(0, -1)]]
+}
+
+test "a dash has a cusp's disc only if it goes past it" {
+  // The cusp is at (50, 75), about 91.42 along.
+  ruler = plane.path(xy(0, 0), [:cubic_to(xy(100, 100), xy(0, 100), xy(100, 0))]).ruler(0.001)
+  expect covers_only(ruler.stroke_dashes([91, 1000], 10, 0.01), [], [xy(50, 79.9)])
+  expect covers_only(ruler.stroke_dashes([92, 1000], 10, 0.01), [xy(50, 79.9)], [xy(50, 80.1)])
+}

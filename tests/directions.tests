@@ -42,6 +42,20 @@ test "a segment of no length takes a neighbor's direction" {
   expect plane.path(xy(1, 1), []).direction_at(at(0, 0)) is none
 }
 
+test "a closed path that ends in one arrives as its last side does, and sets off as its first" {
+  path = plane.closed_path(xy(0, 0), [
+    :line_to(xy(4, 0)),
+    :line_to(xy(4, 3)),
+    :line_to(xy(0, 0)),
+    :line_to(xy(0, 0)),
+  ])
+
+  ruler = path.ruler(0.001)
+  expect path.segment_count() == 4 and is_toward(path.direction_at(at(3, 0.5)), -0.8, -0.6)
+  expect is_toward(ruler.direction_at(12), -0.8, -0.6) and is_toward(ruler.direction_at(24), 1, 0)
+  expect ruler.sample(0).is_empty() and ruler.sample(1) == [xy(0, 0)]
+}
+
 test "any run of them takes the next direction, or else the last" (is_moving: List<Bool>) {
   // The track climbs ever more steeply, so no two segments that move have the same direction.
   var segments = List<Segment<Point2>>(), pen = xy(0, 0), moves = List<Int>()

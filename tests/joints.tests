@@ -51,6 +51,27 @@ test "dashing keeps its own wider slack" {
   expect ruler.dash([10.0 + 1e-11, 100]).map(dash => dash.end()) == [xy(10, 0)]
 }
 
+test "halfway between two joints, a ruler takes the earlier and dashing takes the later" {
+  step = 2.0.powi(-48)
+  path = plane.path(xy(0, 0), [:line_to(xy(1, 0)), :line_to(xy(1, step)), :line_to(xy(2, step))])
+  (ruler, halfway) = (path.ruler(0.001), 1.0 + step / 2.0)
+  expect ruler.position_at(halfway) == at(0, 1)
+  expect ruler.dash([halfway, 100]).map(dash => dash.end()) == [xy(1, step)]
+}
+
+test "a dash that reaches the path's end keeps a last segment of no length" {
+  path = plane.path(xy(0, 0), [:line_to(xy(1, 0)), :line_to(xy(1, 0))])
+  expect path.ruler(0.001).dash([1, 1]).map(dash => dash.segments()) == [path.segments()]
+}
+
+test "a sample isn't moved onto a joint" {
+  ruler = plane.path(xy(0, 0), [:line_to(xy(1, 0)), :line_to(xy(1, 1.00000000000001))]).ruler(0.001)
+  expect ruler.point_at(ruler.length() / 2.0) == xy(1, 0)
+
+  middle = ruler.sample(3)[1]
+  expect middle.x == 1.0 and 0.0 < middle.y < 1e-14
+}
+
 test "a split at a corner's distance has whole sides on either hand" (sides: Sides) {
   step = each(1.0, 0.1, 0.3 / 7.0)
   path = staircase(sides, step, each(0.0, 100.1, -4_000_000.1))

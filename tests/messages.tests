@@ -30,3 +30,16 @@ test "each refusal says what was wrong" {
   expect message(() => path.flatten(0.1, point_limit: 4))
     == "this would give more points than the limit of 4"
 }
+
+test "so do a backward section and a pattern that can't be laid" {
+  expect message(() => arch().section(at(0, 0.75), at(0, 0.25)))
+    == "a section of an open path can't end before it starts"
+
+  ruler = plane.path(xy(0, 0), [:line_to(xy(1, 0))]).ruler(0.001)
+  expect message(() => ruler.dash([1, 1], F64.nan()))
+    == "a dash pattern can't have an offset of NaN"
+  expect message(() => ruler.dash([0, 0]))
+    == "a dash pattern for this path has to add up to at least 1e-12"
+  expect message(() => ruler.dash([1e308]))
+    == "a dash pattern's lengths add up to more than an F64 can hold"
+}

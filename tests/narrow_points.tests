@@ -37,6 +37,13 @@ test "placing's faults keep their order, and the first bad point is the one that
   expect single_arch().ruler(0.001).placed(1e36, single(0, 0)) fails TooFine { .. }
 }
 
+test "a point that's too large for any path is refused as it is, and not as its type holds it" {
+  line = singles.path(single(0, 0), [:line_to(single(2, 0))])
+  expect line.placed(1e38, single(0, 0)) succeeds
+  expect refused_coordinate(() => line.placed(1e39, single(0, 0))) == F64.infinity()
+  expect refused_coordinate(() => line.placed(1e100, single(0, 0))) == 2e100
+}
+
 test "a placed path keeps the digits that its point type rounds away" {
   (away, back) = (single(1e9, 0), single(-1e9, 0))
   expect single_arch().placed(1, away).placed(1, back).segments() == single_arch().segments()
