@@ -580,8 +580,8 @@ pub fn Ruler.stroke_dashes(
 
   nib = Pen.for_chain(@measured.chain, width, tolerance, cap, join, miter_limit)
   var filled = Fill.new(point_limit)
-  for stretch in dashes.place(@measured, pattern, offset, dash_limit) {
-    stroking.add_dash(edit filled, @measured, stretch, nib)
+  for location in dashes.locate_all(@measured, pattern, offset, dash_limit) {
+    stroking.add_dash(edit filled, @measured, location, nib)
   }
 
   @space.polygons(filled, @measured.chain.start().z)

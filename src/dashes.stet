@@ -35,12 +35,12 @@ fn slack_of(measured: Measured) -> F64 {
 data Dash { start: F64, end: F64 }
 
 // One dash of a pattern, and whether it's joined to the one before, by a gap too short to count.
-data Stroke { dash: Dash, is_joined: Bool }
+data PatternDash { dash: Dash, is_joined: Bool }
 
-// The strokes in one repeat of a pattern, and that repeat's length. The lead-in is the repeat
-// before it, which ends at 0. Taking a vast period from each stroke would round away the ones near
+// The dashes in one repeat of a pattern, and that repeat's length. The lead-in is the repeat
+// before it, which ends at 0. Taking a vast period from each dash would round away the ones near
 // there.
-data Cycle { lead_in: List<Stroke>, strokes: List<Stroke>, period: F64 }
+data Cycle { lead_in: List<PatternDash>, dashes: List<PatternDash>, period: F64 }
 
 // As in SVG, a pattern with an odd number of lengths is used twice, with dashes and gaps swapped.
 fn Cycle.of(pattern: [F64], slack: F64) -> Cycle fails BadPattern {
@@ -57,38 +57,38 @@ fn Cycle.of(pattern: [F64], slack: F64) -> Cycle fails BadPattern {
   if not period.is_finite() { fail :too_long }
 
   lead_in = next_repeat(edit along, lengths, slack)
-  Cycle { lead_in, strokes: next_repeat(edit along, lengths, slack), period }
+  Cycle { lead_in, dashes: next_repeat(edit along, lengths, slack), period }
 }
 
-// Returns the strokes of the repeat that starts this far along, and moves on to its end.
+// Returns the dashes of the repeat that starts this far along, and moves on to its end.
 //
-// Whether a gap counts is decided here, from its own length. Once it's placed, rounding may have
+// Whether a gap counts is decided here, from its own length. Once it's laid, rounding may have
 // opened or closed it.
-fn next_repeat(edit along: math.ExactSum, lengths: [F64], slack: F64) -> List<Stroke> {
-  var strokes = List<Stroke>(), previous = lengths.last() else 0.0
+fn next_repeat(edit along: math.ExactSum, lengths: [F64], slack: F64) -> List<PatternDash> {
+  var dashes = List<PatternDash>(), previous = lengths.last() else 0.0
   for i, length in lengths {
     start = along.value()
     along.add(length)
     if i % 2 == 0 {
       dash = Dash { start, end: along.value() }
-      add_stroke(edit strokes, Stroke { dash, is_joined: previous <= slack })
+      add_to_repeat(edit dashes, PatternDash { dash, is_joined: previous <= slack })
     }
 
     previous = length
   }
 
-  strokes
+  dashes
 }
 
-// Merges the inside of a run of joined strokes, so that a repeat costs a few steps for each gap.
+// Merges the inside of a run of joined dashes, so that a repeat costs a few steps for each gap.
 // The run's first and last stay apart, since either may be a dot that falls on an end of the path.
-fn add_stroke(edit strokes: List<Stroke>, stroke: Stroke) {
-  last = strokes.size - 1
-  if last >= 1 and stroke.is_joined and strokes[last].is_joined and strokes[last - 1].is_joined {
-    strokes[last - 1].dash.end = strokes[last].dash.end
-    strokes[last] = stroke
+fn add_to_repeat(edit dashes: List<PatternDash>, next: PatternDash) {
+  last = dashes.size - 1
+  if last >= 1 and next.is_joined and dashes[last].is_joined and dashes[last - 1].is_joined {
+    dashes[last - 1].dash.end = dashes[last].dash.end
+    dashes[last] = next
   } else {
-    strokes.push(stroke)
+    dashes.push(next)
   }
 }
 
@@ -103,7 +103,7 @@ fn lay_out(pattern: [F64], offset: F64, length: F64, slack: F64, limit: Size) ->
   if cycle.period < slack { fail :too_short(slack) }
 
   // A pattern with no gap may repeat 1e12 times to give one dash. Any other gives one each time.
-  if cycle.strokes.all(stroke => stroke.is_joined) {
+  if cycle.dashes.all(dash => dash.is_joined) {
     endless = Dash { start: 0.0, end: F64.infinity() }
     return [clip(endless, length) else panic("a length is never negative")]
   }
@@ -119,14 +119,14 @@ fn lay_out(pattern: [F64], offset: F64, length: F64, slack: F64, limit: Size) ->
 
     // Multiplying keeps rounding from building up along the path.
     base = origin + F64(max(repeat, 0)) * cycle.period
-    strokes = if repeat < 0 { cycle.lead_in[..] } else { cycle.strokes[..] }
-    for Stroke { dash, is_joined } in strokes {
-      placed = Dash {
+    dashes = if repeat < 0 { cycle.lead_in[..] } else { cycle.dashes[..] }
+    for PatternDash { dash, is_joined } in dashes {
+      snapped = Dash {
         start: snap(base + dash.start, length, slack),
         end: snap(base + dash.end, length, slack),
       }
 
-      if clip(placed, length) is some(part) { add_or_join(edit laid, part, is_joined) }
+      if clip(snapped, length) is some(part) { add_or_join(edit laid, part, is_joined) }
 
       // On a closed path, the first and the last may still become one.
       if laid.size - 1 > limit { fail :too_many_dashes(limit) }
@@ -166,20 +166,21 @@ fn add_or_join(edit laid: List<Dash>, dash: Dash, is_joined: Bool) {
 }
 
 // Where a dash lies on its chain. Only a closed chain with no gap is kept whole.
-pub type Stretch = whole | part(Part)
+pub type Location = whole | part(Part)
 
 pub data Part { start: Position, end: Position, passes_start: Bool }
 
-pub fn Stretch.is_on(self, chain: Chain) -> Bool {
+pub fn Location.is_on(self, chain: Chain) -> Bool {
   :part(part) = self else return true
   chain.has(part.start) and chain.has(part.end) and (chain.is_closed or not part.passes_start)
 }
 
-pub fn place(measured: Measured, pattern: [F64], offset: F64, limit: Size) -> List<Stretch>
+// Finds where each dash lies, in order, without cutting it out.
+pub fn locate_all(measured: Measured, pattern: [F64], offset: F64, limit: Size) -> List<Location>
     fails BadPattern {
   claim if succeeds { result.size <= limit }
   claim if succeeds {
-    every stretch in result { stretch.is_on(measured.chain) }
+    every location in result { location.is_on(measured.chain) }
   }
 
   laid = lay_out(pattern, offset, measured.length, slack_of(measured), limit)
@@ -193,21 +194,21 @@ pub fn place(measured: Measured, pattern: [F64], offset: F64, limit: Size) -> Li
     if max(laid.size - 1, 1) > limit { fail :too_many_dashes(limit) }
     if laid.size == 1 { return [:whole] }
 
-    var stretches = laid[1..laid.size - 1].map(dash => locate(measured, dash, passes_start: false))
-    stretches.push(locate(measured, Dash { start: last.start, end: first.end }, passes_start: true))
-    return stretches
+    var locations = laid[1..laid.size - 1].map(dash => locate(measured, dash, passes_start: false))
+    locations.push(locate(measured, Dash { start: last.start, end: first.end }, passes_start: true))
+    return locations
   }
 
   if laid.size > limit { fail :too_many_dashes(limit) }
   laid.map(dash => locate(measured, dash, passes_start: false))
 }
 
-fn locate(measured: Measured, dash: Dash, passes_start: Bool) -> Stretch {
+fn locate(measured: Measured, dash: Dash, passes_start: Bool) -> Location {
   require measured.chain.is_closed or not passes_start
 
   claim result.is_on(measured.chain)
 
-  (start, end) = (place_to_cut(measured, dash.start), place_to_cut(measured, dash.end))
+  (start, end) = (position_to_cut(measured, dash.start), position_to_cut(measured, dash.end))
   :part(Part { start, end, passes_start })
 }
 
@@ -218,21 +219,21 @@ pub fn cut(measured: Measured, pattern: [F64], offset: F64, limit: Size) -> List
     every dash in result { measured.chain.has_part(dash) }
   }
 
-  place(measured, pattern, offset, limit).map(stretch => section(measured.chain, stretch))
+  locate_all(measured, pattern, offset, limit).map(location => section(measured.chain, location))
 }
 
-fn section(chain: Chain, stretch: Stretch) -> Chain {
-  require stretch.is_on(chain)
+fn section(chain: Chain, location: Location) -> Chain {
+  require location.is_on(chain)
 
   claim chain.has_part(result)
 
-  :part(part) = stretch else return chain
+  :part(part) = location else return chain
   chain.section(part.start, part.end, part.passes_start)
 }
 
 // Moves a cut that only misses a joint by rounding onto that joint. Otherwise a dash could have a
 // stub round a corner, which would be drawn with a join, and with its cap facing the wrong way.
-fn place_to_cut(measured: Measured, distance: F64) -> Position {
+fn position_to_cut(measured: Measured, distance: F64) -> Position {
   claim measured.chain.has(result)
 
   position = measured.position_at(distance)

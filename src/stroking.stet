@@ -3,7 +3,7 @@ import vectors { vec2 }
 import ./arc_length { Measured }
 import ./chain { Chain, Position }
 import ./curve { Curve }
-import ./dashes { Part, Stretch }
+import ./dashes { Part, Location }
 import ./fill { Fill, TooManyPoints, Vector2 }
 import ./outline { Station }
 import ./pen { Join, Pen }
@@ -29,12 +29,12 @@ pub fn add_chain(edit fill: Fill, chain: Chain, pen: Pen) fails TooManyPoints {
 
 // A dash is followed along the chain's own curves. Cutting it out first would round its control
 // points, and a short one would lose its direction.
-pub fn add_dash(edit fill: Fill, measured: Measured, stretch: Stretch, pen: Pen)
+pub fn add_dash(edit fill: Fill, measured: Measured, location: Location, pen: Pen)
     fails TooManyPoints {
-  require stretch.is_on(measured.chain)
+  require location.is_on(measured.chain)
 
   chain = measured.chain
-  :part(Part { start, end, passes_start }) = stretch else return add_chain(edit fill, chain, pen)
+  :part(Part { start, end, passes_start }) = location else return add_chain(edit fill, chain, pen)
   if pen.radius == 0.0 { return }
 
   var route = Route {}
@@ -60,8 +60,8 @@ pub fn add_dash(edit fill: Fill, measured: Measured, stretch: Stretch, pen: Pen)
 fn dot_direction(measured: Measured, dot: Position) -> Vector2 {
   require measured.chain.has(dot)
 
-  place = if dot.t == 0.0 { measured.travel(measured.distance_at(dot)) } else { dot }
-  velocity.direction_at(measured.chain, place)?.xy() else along_x
+  position = if dot.t == 0.0 { measured.travel(measured.distance_at(dot)) } else { dot }
+  velocity.direction_at(measured.chain, position)?.xy() else along_x
 }
 
 // Where the pen has been so far.

@@ -202,13 +202,17 @@ test "dashes lie where a walk along the path puts them" (
 }
 
 // Most of this pattern's gaps have no length, so its dashes join into long runs.
-data Stroke { length: Steps, gap: u8 }
-type Strokes = List<Stroke> where it.size <= 12
+data DashAndGap { length: Steps, gap: u8 }
+type JoinedPattern = List<DashAndGap> where it.size <= 12
 
-test "runs of joined dashes lie where a walk puts them" (strokes: Strokes, offset: i8, size: u8) {
+test "runs of joined dashes lie where a walk puts them" (
+  pairs: JoinedPattern,
+  offset: i8,
+  size: u8,
+) {
   var pattern: List<Steps> = [1, 0, 2, 0]
-  for stroke in strokes {
-    pattern.extend([stroke.length, if stroke.gap % 4 == 1 { 2 } else { 0 }])
+  for pair in pairs {
+    pattern.extend([pair.length, if pair.gap % 4 == 1 { 2 } else { 0 }])
   }
 
   length = Int(size) + 1

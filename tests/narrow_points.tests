@@ -79,7 +79,7 @@ test "placing refuses just what a new path of the placed points would" (
   to: GridPoint,
 ) {
   grid = Shape { ..shape, frame: :whole }
-  (scale, offset) = (each(7e37, 1.2e38, 2e38, 4e38), narrowed(grid.place(to) * 1e38))
+  (scale, offset) = (each(7e37, 1.2e38, 2e38, 4e38), narrowed(grid.in_frame(to) * 1e38))
   wide = grid.path().placed(scale, vec3(F64(offset.x), F64(offset.y), F64(offset.z)))
   expected = refused_coordinate(() => new_path(wide))
 

@@ -45,7 +45,7 @@ test "a bad target or too fine an accuracy is refused" {
 
 test "no point on the path is nearer" (shape: Shape, on_grid: GridPoint, accuracy: Accuracy) {
   path = shape.path()
-  target = shape.place(on_grid)
+  target = shape.in_frame(on_grid)
   finest = offered(() => path.nearest(target, 0)) else panic("zero is refused")
   allowed = each(accuracy.units * shape.frame.unit, finest)
   found = path.nearest(target, allowed)

@@ -77,7 +77,7 @@ test "a longer distance never gives an earlier position, except in passing the s
   share: u8,
 ) {
   original = Shape { ..shape, frame: if shape.frame == :huge { :whole } else { shape.frame } }
-  offset = original.place(GridPoint { x: 1, y: 2, z: 3 }) * placing.shift
+  offset = original.in_frame(GridPoint { x: 1, y: 2, z: 3 }) * placing.shift
   path = original.path().placed(placing.scale, offset)
   ruler = original.path().ruler(accuracy.units * original.frame.unit).placed(placing.scale, offset)
   length = ruler.length()

@@ -124,7 +124,7 @@ test "a ruler that's moved or shrunk has exactly the old distances times the sca
 ) {
   path = shape.path()
   (original, scale) = (path.ruler(1e-3 * shape.frame.unit), each(1.0, 0.3, 1e-3))
-  offset = shape.place(to) * (scale / 10.0)
+  offset = shape.in_frame(to) * (scale / 10.0)
   ruler = original.placed(scale, offset)
   expect ruler.length() == original.length() * scale
 

@@ -43,7 +43,7 @@ pub table Frame | unit: F64 | offset: F64 {
 
 pub data Shape { start: GridPoint, segments: Segments, is_closed: Bool, is_3d: Bool, frame: Frame }
 
-pub fn Shape.place(self, point: GridPoint) -> Point3 {
+pub fn Shape.in_frame(self, point: GridPoint) -> Point3 {
   on_grid = xyz(F64(point.x), F64(point.y), if @is_3d { F64(point.z) } else { 0.0 })
   on_grid * @frame.unit + xyz(@frame.offset, @frame.offset, 0)
 }
@@ -52,13 +52,13 @@ pub fn Shape.path(self) -> bezier.Path<Point3> {
   var segments = List<Segment<Point3>>()
   for segment in @segments {
     segments.push(match segment {
-      :line_to(a) => :line_to(@place(a))
-      :quadratic_to(a, b) => :quadratic_to(@place(a), @place(b))
-      :cubic_to(a, b, c) => :cubic_to(@place(a), @place(b), @place(c))
+      :line_to(a) => :line_to(@in_frame(a))
+      :quadratic_to(a, b) => :quadratic_to(@in_frame(a), @in_frame(b))
+      :cubic_to(a, b, c) => :cubic_to(@in_frame(a), @in_frame(b), @in_frame(c))
     })
   }
 
-  start = @place(@start)
+  start = @in_frame(@start)
   if @is_closed { world.closed_path(start, segments) } else { world.path(start, segments) }
 }
 
