@@ -95,7 +95,7 @@ and dash patterns are in the new units.
 A stroke is a list of polygons, each ending with its first point. **Fill them together, wherever their
 winding number isn't zero.** Counterclockwise, with y up, counts as positive, and their total is never
 negative, apart from rounding, so you can fill several strokes at once. They may overlap, but a gentle
-curve gives one plain outline. If it's closed, that has an outer edge and a clockwise inner one.
+curve gives one plain polygon, or if it's closed, an outer one and a clockwise inner one.
 
 - The true stroke is all that a straight pen sweeps, as long as the width, centered on the path and
   square to it, plus caps and joins. That includes what its inner end sweeps backward in a tight bend,

@@ -1,4 +1,4 @@
-// Prints an SVG picture of nine things that the package can do to one outline.
+// Prints an SVG picture of nine things that the package can do to one path.
 import bezier { Space }
 import markup
 
@@ -10,10 +10,10 @@ fn xy(x: F64, y: F64) -> Point { Point { x, y } }
 
 const plane = Space<Point>.new_2d(x_of, y_of, xy)
 
-type Outline = bezier.Path<Point>
+type Path = bezier.Path<Point>
 
 // It has a cusp at the top, and a corner at the bottom.
-fn heart() -> Outline {
+fn heart() -> Path {
   plane.closed_path(xy(100, 65), [
     :cubic_to(xy(100, 15), xy(185, 15), xy(175, 80)),
     :quadratic_to(xy(168, 120), xy(100, 175)),
@@ -22,55 +22,55 @@ fn heart() -> Outline {
   ])
 }
 
-fn flattened(outline: Outline) -> List<Html> {
-  corners = outline.flatten(4.0)
+fn flattened(path: Path) -> List<Html> {
+  corners = path.flatten(4.0)
   [polyline(corners, "crimson")] + corners.map(corner => dot(corner, "crimson"))
 }
 
-fn halves(outline: Outline) -> List<Html> {
-  ruler = outline.ruler(0.01)
-  (first, second) = outline.split(ruler.position_at(ruler.length() / 3.0))
+fn halves(path: Path) -> List<Html> {
+  ruler = path.ruler(0.01)
+  (first, second) = path.split(ruler.position_at(ruler.length() / 3.0))
   [stroke(first, "crimson"), stroke(second, "royalblue"), dot(first.end(), "black")]
 }
 
-fn boxed(outline: Outline) -> List<Html> {
-  bezier.Bounds { min: low, max: high } = outline.bounds()
+fn boxed(path: Path) -> List<Html> {
+  bezier.Bounds { min: low, max: high } = path.bounds()
   [polyline([low, xy(high.x, low.y), high, xy(low.x, high.y), low], "seagreen")]
 }
 
-fn sampled(outline: Outline) -> List<Html> {
-  outline.ruler(0.01).sample(36).map(point => dot(point, "royalblue"))
+fn sampled(path: Path) -> List<Html> {
+  path.ruler(0.01).sample(36).map(point => dot(point, "royalblue"))
 }
 
-fn dashed(outline: Outline) -> List<Html> {
-  // This stretches the pattern to fit the outline a whole number of times.
-  ruler = outline.ruler(0.01)
+fn dashed(path: Path) -> List<Html> {
+  // This stretches the pattern to fit the path a whole number of times.
+  ruler = path.ruler(0.01)
   unit = ruler.length() / (14.0 * 5.0)
   ruler.dash([3.0 * unit, unit, 0.0, unit], 1.5 * unit).map(dash => stroke(dash, "darkorange"))
 }
 
-fn nearest_points(outline: Outline) -> List<Html> {
+fn nearest_points(path: Path) -> List<Html> {
   var marks = List<Html>()
   for target in [xy(15, 25), xy(85, 15), xy(140, 75), xy(90, 125), xy(170, 165), xy(30, 160)] {
-    marks.push(polyline([target, outline.nearest(target, 0.01).point], "purple"))
+    marks.push(polyline([target, path.nearest(target, 0.01).point], "purple"))
     marks.push(dot(target, "purple"))
   }
 
   marks
 }
 
-fn stroked(outline: Outline) -> List<Html> { [filled(outline.stroke(16, 0.1), "teal")] }
+fn stroked(path: Path) -> List<Html> { [filled(path.stroke(16, 0.1), "teal")] }
 
 // This draws the polygons' edges too, to show that they may overlap.
-fn stroked_top(outline: Outline) -> List<Html> {
-  ruler = outline.ruler(0.01)
-  top = outline.section(ruler.position_at(-150), ruler.position_at(150))
+fn stroked_top(path: Path) -> List<Html> {
+  ruler = path.ruler(0.01)
+  top = path.section(ruler.position_at(-150), ruler.position_at(150))
   polygons = top.stroke(36, 0.1, :round, :round)
   [filled(polygons, "paleturquoise")] + polygons.map(polygon => polyline(polygon, "teal"))
 }
 
-fn stroked_dashes(outline: Outline) -> List<Html> {
-  ruler = outline.ruler(0.01)
+fn stroked_dashes(path: Path) -> List<Html> {
+  ruler = path.ruler(0.01)
   unit = ruler.length() / (8.0 * 4.0)
   pattern = [2.0 * unit, unit, 0.0, unit]
   [filled(ruler.stroke_dashes(pattern, 9, 0.1, :square, offset: unit), "teal")]
@@ -78,14 +78,14 @@ fn stroked_dashes(outline: Outline) -> List<Html> {
 
 fn pair(point: Point) -> Text { "{point.x.to_fixed(2)},{point.y.to_fixed(2)}" }
 
-fn stroke(outline: Outline, color: Str) -> Html {
-  steps = outline.segments().map(segment => match segment {
+fn stroke(path: Path, color: Str) -> Html {
+  steps = path.segments().map(segment => match segment {
     :line_to(end) => "L{pair(end)}"
     :quadratic_to(control, end) => "Q{pair(control)} {pair(end)}"
     :cubic_to(first, second, end) => "C{pair(first)} {pair(second)} {pair(end)}"
   })
 
-  drawing = "M{pair(outline.start())}{steps.join("")}"
+  drawing = "M{pair(path.start())}{steps.join("")}"
   "<path d='{drawing}' stroke='{color}' stroke-width='3'/>"
 }
 
@@ -104,24 +104,24 @@ fn dot(point: Point, color: Str) -> Html {
 }
 
 fn main() {
-  outline = heart()
+  path = heart()
   panels = [
-    ("flatten", flattened(outline)),
-    ("split", halves(outline)),
-    ("bounds", boxed(outline)),
-    ("sample", sampled(outline)),
-    ("dash", dashed(outline)),
-    ("nearest", nearest_points(outline)),
-    ("stroke", stroked(outline)),
-    ("round caps", stroked_top(outline)),
-    ("stroke dashes", stroked_dashes(outline)),
+    ("flatten", flattened(path)),
+    ("split", halves(path)),
+    ("bounds", boxed(path)),
+    ("sample", sampled(path)),
+    ("dash", dashed(path)),
+    ("nearest", nearest_points(path)),
+    ("stroke", stroked(path)),
+    ("round caps", stroked_top(path)),
+    ("stroke dashes", stroked_dashes(path)),
   ]
 
   var groups = List<Html>()
   for i, (title, marks) in panels {
     groups.push("""
       <g transform="translate({i % 3 * 200} {i / 3 * 220})">
-        {stroke(outline, "#eee")}{marks}
+        {stroke(path, "#eee")}{marks}
         <text x="100" y="202" fill="black">{title}</text>
       </g>
       """)

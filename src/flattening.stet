@@ -1,4 +1,5 @@
-// Turns curves into polylines, by halving each one until its pieces are flat enough.
+// Turns a chain into a polyline, which is called its outline, by halving each curve until its
+// pieces are flat enough.
 import ./bounds
 import ./chain { Chain }
 import ./curve { Curve, Fraction, Vector, fraction_along }

@@ -85,7 +85,7 @@ const edge_share = 0.75
 // The widest angle that one edge of an arc may span. It sags by under radius * angle² / 8.
 pub fn Pen.arc_step(self) -> F64 { (8.0 * edge_share * @coarseness()).sqrt() }
 
-// How far the outline between two stations may be from what the pen sweeps.
+// How far a polygon's edge between two stations may be from what the pen sweeps.
 pub fn Pen.edge_error(self) -> F64 { edge_share * @tolerance }
 
 // A joint that turns by no more than this angle needs no join.

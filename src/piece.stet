@@ -114,13 +114,13 @@ pub fn Piece.halves(self) -> (Piece, Piece) {
 }
 
 // The cosine of the most that a piece's directions may differ, about 45 degrees. It keeps the chord
-// running forward from both stations, which the outline needs, however coarse the tolerance is.
+// running forward from both stations, which the polygons need, however coarse the tolerance is.
 const min_alignment = 0.7
 
-// Says whether the outline between the piece's two ends is within the allowed error of all that a
+// Says whether the fill between the piece's two ends is within the allowed error of all that a
 // pen of this radius sweeps along it, and the other way round.
 //
-// The outline is what the pen would sweep if its center and its direction each moved evenly from
+// The fill is what the pen would sweep if its center and its direction each moved evenly from
 // one end to the other. So this bounds how far any point of the true pen gets from that one.
 pub fn Piece.is_simple(self, radius: F64, allowed_error: F64) -> Bool {
   Hodograph { first, middle, last } = @hodograph
@@ -141,7 +141,7 @@ pub fn Piece.is_simple(self, radius: F64, allowed_error: F64) -> Bool {
   // to its pace, or keep up with the center and so turn too soon.
   slip = lead * min(length, radius * (end - start).length())
 
-  // The even pen is shorter in the middle, and where it crosses itself, the outline cuts a corner.
+  // The even pen is shorter in the middle, and where it crosses itself, the fill cuts a corner.
   shrinkage = radius * (1.0 - (start + end).length() / 2.0)
   cut_corner = length * along.dot(end - start).abs() / 3.0
 

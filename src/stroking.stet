@@ -1,11 +1,11 @@
-// Walks a pen along a chain, and finds the stations that its outline needs.
+// Walks a pen along a chain, and finds the stations that its polygons need.
 import vectors { vec2 }
 import ./arc_length { Measured }
 import ./chain { Chain, Position }
 import ./curve { Curve }
 import ./dashes { Part, Location }
 import ./fill { Fill, TooManyPoints, Vector2 }
-import ./outline { Station }
+import ./stroke_polygons { Station }
 import ./pen { Join, Pen }
 import ./piece { Piece }
 import ./precision
@@ -21,7 +21,7 @@ pub fn add_chain(edit fill: Fill, chain: Chain, pen: Pen) fails TooManyPoints {
   for curve in chain.curves { route.follow(curve, 0.0, 1.0, fill, pen) }
 
   if route.stations.is_empty() {
-    outline.add_dot(edit fill, chain.start().xy(), along_x, pen)
+    stroke_polygons.add_dot(edit fill, chain.start().xy(), along_x, pen)
   } else {
     route.finish(edit fill, chain.is_closed, pen)
   }
@@ -50,7 +50,12 @@ pub fn add_dash(edit fill: Fill, measured: Measured, location: Location, pen: Pe
   }
 
   if route.stations.is_empty() {
-    outline.add_dot(edit fill, chain.point_at(start).xy(), dot_direction(measured, start), pen)
+    stroke_polygons.add_dot(
+      edit fill,
+      chain.point_at(start).xy(),
+      dot_direction(measured, start),
+      pen,
+    )
   } else {
     route.finish(edit fill, is_closed: false, pen)
   }
@@ -141,8 +146,8 @@ fn Route.add_cusp(edit self, at: Vector2, leaving: Vector2, pen: Pen) {
   @cusps.push(at)
 }
 
-// A move or a turn that's about as small as rounding could come out backward. That would give the
-// outline a tiny loop that runs the wrong way, which is a pinhole. So it waits for a later station.
+// A move or a turn that's about as small as rounding could come out backward. That would give a
+// polygon a tiny loop that runs the wrong way, which is a pinhole. So it waits for a later station.
 fn next_station(last: Station, at: Vector2, direction: Vector2, pen: Pen) -> Station {
   size = at.max_abs_component()
   least_turn = min(precision.slack(size + pen.radius) / pen.radius, pen.slightest_turn())
@@ -155,12 +160,12 @@ fn next_station(last: Station, at: Vector2, direction: Vector2, pen: Pen) -> Sta
 fn Route.finish(take self, edit fill: Fill, is_closed: Bool, pen: Pen) fails TooManyPoints {
   Route { stations, cusps } = take self
   if is_closed {
-    outline.add_closed(edit fill, joined_up(stations, pen), pen)
+    stroke_polygons.add_closed(edit fill, joined_up(stations, pen), pen)
   } else {
-    outline.add_open(edit fill, stations, pen)
+    stroke_polygons.add_open(edit fill, stations, pen)
   }
 
-  for cusp in cusps { outline.add_disc(edit fill, cusp, pen) }
+  for cusp in cusps { stroke_polygons.add_disc(edit fill, cusp, pen) }
 }
 
 // Makes one station of a closed route's first and last.

@@ -26,14 +26,14 @@ test "a dot at a joint faces the way that the path arrives, whichever side round
 
 test "a dash that's far shorter than its coordinates still has the path's direction" {
   ruler = arch().ruler(1e-9)
-  [outline] =
+  [polygon] =
     ruler.stroke_dashes([1e-12, 500], 2, 1e-6, :square, offset: -60) else panic("one dash")
   (center, direction) = (ruler.point_at(60), ruler.direction_at(60) else panic("it moves"))
   ahead = xy(direction.x, direction.y)
   corners =
     [ahead + ahead.perpendicular(), ahead - ahead.perpendicular()].flat_map(way => [way, -way])
   expect covers_only(
-    [outline],
+    [polygon],
     corners.map(way => center + way * 0.99999),
     corners.map(way => center + way * 1.00001),
   )

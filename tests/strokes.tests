@@ -62,17 +62,17 @@ test "a closed path has a join at its start, and a hole only if the pen leaves o
   expect covers_only(lines(corners[..] + [xy(0, 0)]).stroke(2, 0.01), [], [xy(-0.9, -0.9)])
 }
 
-test "an arch gives one plain outline, whose ends are square to it" {
-  [outline] = arch().stroke(40, 0.25) else panic("one polygon")
-  expect outline.size <= 150 and is_plain(outline)
+test "an arch gives one plain polygon, whose ends are square to it" {
+  [polygon] = arch().stroke(40, 0.25) else panic("one polygon")
+  expect polygon.size <= 150 and is_plain(polygon)
   expect covers_only(
-    [outline],
+    [polygon],
     [xy(50, 94.5), xy(50, 55.5), xy(19, 0.4), xy(-19, 0.4)],
     [xy(50, 95.5), xy(50, 54.5), xy(19, -0.4), xy(-19, -0.4)],
   )
 }
 
-test "a gentle curve gives one plain outline, even if it's drawn in many segments" {
+test "a gentle curve gives one plain polygon, even if it's drawn in many segments" {
   (first, second) = arch().split(at(0, 0.3))
   [:cubic_to(control, other_control, end)] = second.segments() else panic("one cubic")
   kinked = Segment<Point2>.cubic_to(control + xy(0, 0.3), other_control, end)
@@ -83,7 +83,7 @@ test "a gentle curve gives one plain outline, even if it's drawn in many segment
     lines([xy(0, 0), xy(0.1, 0.3), xy(0.2, 0.6), xy(0.7, 2.1)]),
   )
 
-  expect path.stroke(20, 0.05, each(Cap.all), each(Join.all)) is [outline] and is_plain(outline)
+  expect path.stroke(20, 0.05, each(Cap.all), each(Join.all)) is [polygon] and is_plain(polygon)
 }
 
 test "a gentle closed path gives an outer edge and an inner one" {
@@ -175,9 +175,9 @@ test "the finest tolerance holds for a parabola, on both sides" {
   // This is y = x², and the nearest point to one that's beside it is found by Newton's method.
   set_time_limit(120s)
   parabola = plane.path(xy(-1, 1), [:quadratic_to(xy(0, -1), xy(1, 1))])
-  [outline] = parabola.stroke(0.5, 5e-10, :round) else panic("one polygon")
-  for i in 1..outline.size {
-    point = (outline[i - 1] + outline[i]) * 0.5
+  [polygon] = parabola.stroke(0.5, 5e-10, :round) else panic("one polygon")
+  for i in 1..polygon.size {
+    point = (polygon[i - 1] + polygon[i]) * 0.5
     var x = point.x.clamp(-1.0, 1.0)
     for _ in 0..8 {
       slope = x - point.x + 2.0 * x * (x * x - point.y)
@@ -187,5 +187,5 @@ test "the finest tolerance holds for a parabola, on both sides" {
     if not (point - xy(x, x * x)).length().is_near(0.25, 5e-10) { panic("{point} is too far out") }
   }
 
-  expect outline.size < 400_000
+  expect polygon.size < 400_000
 }

@@ -121,7 +121,7 @@ fn add_right_side(
 const min_trimmed_alignment = -0.5
 
 // On the inside of a corner, each piece can stop where their edges meet, if the other one covers
-// what that cuts off. It keeps a gentle path's outline from crossing itself.
+// what that cuts off. It keeps a gentle path's polygon from crossing itself.
 fn can_trim(before: Station, corner: Station, after: Station, pen: Pen) -> Bool {
   Station { arriving, leaving, .. } = corner
 
