@@ -18,6 +18,7 @@ import ./src/flattening
 import ./src/nearest
 import ./src/pen { Pen }
 import ./src/placing { Placement }
+import ./src/point_limit
 import ./src/precision
 import ./src/proofs/points
 import ./src/proofs/tracing
@@ -34,7 +35,7 @@ pub type TooFine = precision.TooFine
 pub type Cap = pen.Cap
 pub type Join = pen.Join
 pub type BadStroke = pen.BadStroke
-pub type TooManyPoints = fill.TooManyPoints
+pub type TooManyPoints = point_limit.TooManyPoints
 
 // How to read the coordinates of your point type, and how to build a point from them.
 pub type Space<Point: Owned> { read: fn(Point) -> Vector, build: fn(Vector) -> Point }

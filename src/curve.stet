@@ -1,7 +1,10 @@
 // One line or Bézier curve, in the package's own coordinates. A 2D curve has z = 0 throughout.
-import vectors { Vec3, vec3 }
+import vectors { Vec2, Vec3, vec3 }
 
 pub type Vector = Vec3<F64>
+
+// A stroke is worked out in x and y, and gets its z last.
+pub type Vector2 = Vec2<F64>
 
 pub type Fraction = F64 where 0.0 <= it <= 1.0
 

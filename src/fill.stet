@@ -1,15 +1,6 @@
 // The polygons that a stroke hands back, which are counted against the caller's limit.
-import vectors { Vec2 }
-
-// A stroke is worked out in x and y, and gets its z last.
-pub type Vector2 = Vec2<F64>
-
-// A stroke or a flattened outline would have more points than the caller allows.
-pub data TooManyPoints { limit: Size }
-
-TooManyPoints is Shown {
-  fn text(self) -> Text { "this would give more points than the limit of {@limit}" }
-}
+import ./curve { Vector2 }
+import ./point_limit { TooManyPoints }
 
 pub type Fill { pub readonly polygons: List<List<Vector2>>, pub readonly limit: Size, room: Size }
   claim @polygons.sum(polygon => polygon.size) + @room == @limit

@@ -3,7 +3,7 @@
 import ./bounds
 import ./chain { Chain }
 import ./curve { Curve, Fraction, Vector, fraction_along }
-import ./fill { TooManyPoints }
+import ./point_limit { TooManyPoints }
 import ./precision { TooFine }
 import ./proofs/outlining
 import ./textbook

@@ -1,7 +1,6 @@
 // A piece of a curve from one standstill to the next, and how well two stations stand for it.
 import ./bounds
-import ./curve { Curve }
-import ./fill { Vector2 }
+import ./curve { Curve, Vector2 }
 import ./precision
 import ./velocity { Velocity }
 

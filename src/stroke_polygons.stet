@@ -6,8 +6,10 @@
 // pieces over a point, which is never negative, and there's no seam for rounding to open.
 import math { pi, tau }
 import vectors { vec2 }
-import ./fill { Fill, TooManyPoints, Vector2 }
+import ./curve { Vector2 }
+import ./fill { Fill }
 import ./pen { Join, Pen }
+import ./point_limit { TooManyPoints }
 import ./precision
 
 // A place where the pen stands square to the path. Its two directions have a length of 1. If they

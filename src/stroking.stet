@@ -2,13 +2,14 @@
 import vectors { vec2 }
 import ./arc_length { Measured }
 import ./chain { Chain, Position }
-import ./curve { Curve }
-import ./dashes { Part, Location }
-import ./fill { Fill, TooManyPoints, Vector2 }
-import ./stroke_polygons { Station }
+import ./curve { Curve, Vector2 }
+import ./dashes { Location, Part }
+import ./fill { Fill }
 import ./pen { Join, Pen }
 import ./piece { Piece }
+import ./point_limit { TooManyPoints }
 import ./precision
+import ./stroke_polygons { Station }
 import ./velocity
 
 // A path of no length has no direction, so its square is along the axes.
