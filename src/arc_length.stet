@@ -1,7 +1,7 @@
 // Measures a chain, by dividing it into spans that are each smooth enough to integrate in one go.
 import math
 import ./bounds
-import ./chain { Chain, Position }
+import ./chain { Chain, Position, first_position }
 import ./curve { Fraction, between }
 import ./precision { TooFine }
 import ./quadrature
@@ -202,7 +202,7 @@ pub fn Measured.distance_at(self, position: Position) -> F64 {
 pub fn Measured.position_at(self, distance: F64) -> Position {
   claim @chain.has(result)
 
-  if distance <= 0.0 { return Position { segment: 0, t: 0.0 } }
+  if distance <= 0.0 { return first_position }
   if distance >= @length { return @chain.last_position() }
 
   index = @spans.partition_point(span => span.end < distance)

@@ -1,6 +1,6 @@
 // Curves that are joined end to end. This is a path without the user's point type.
 import math
-import ./curve { Curve, Vector }
+import ./curve { Curve, Fraction, Vector }
 
 pub type Chain {
   pub readonly curves: List<Curve>,
@@ -85,6 +85,8 @@ pub fn Chain.end(self) -> Vector { @curves[@curves.size - 1].end() }
 
 pub fn Chain.polygon_length(self) -> F64 { math.sum_of(@curves, curve => curve.polygon_length()) }
 
+pub const first_position = Position { segment: 0, t: 0.0 }
+
 pub fn Chain.last_position(self) -> Position { Position { segment: @curves.size - 1, t: 1.0 } }
 
 pub fn Chain.has(self, position: Position) -> Bool {
@@ -151,20 +153,63 @@ fn Chain.split_before(self, segment: Int) -> (Chain, Chain) {
   (open(@curves[..segment]), open(@curves[segment..]))
 }
 
-// The part from one position forward to another, which may go on past the end of a closed chain and
-// round from its start. If there's nothing between the two, it's a dot.
+// One curve, from t = low to t = high.
+pub data Stretch { curve: Curve, low: Fraction, high: Fraction }
+
+// The stretches between two positions, in order. It sets off at t = low on its first curve, and
+// stops at t = high on its last. An index past the end of the curves goes on round from their
+// start.
+pub type Walk {
+  curves: [Curve],
+  first: Size,
+  pub readonly stretch_count: Size,
+  low: Fraction,
+  high: Fraction,
+} where first + stretch_count <= 2 * curves.size
+
+// The walk from one position forward to another, which may go on past the end of a closed chain and
+// round from its start. Sections and strokes both take it.
+pub fn Chain.walk(self, start: Position, end: Position, passes_start: Bool) -> Walk {
+  require @has(start), @has(end)
+
+  // A position at a joint may name the curve on its far side, which the walk has none of.
+  (first, low) = if start.t == 1.0 { (start.segment + 1, 0.0) } else { (start.segment, start.t) }
+  (segment, high) = if end.t == 0.0 { (end.segment - 1, 1.0) } else { (end.segment, end.t) }
+  last = if passes_start { segment + @curves.size } else { segment }
+  moves = first < last or (first == last and low < high)
+  Walk {
+    curves: @curves,
+    first,
+    stretch_count: if moves { last - first + 1 } else { 0 },
+    low,
+    high,
+  }
+}
+
+pub fn Walk.stretch(self, index: Int) -> Stretch {
+  require 0 <= index < @stretch_count
+
+  segment = @first + index
+  Stretch {
+    curve: @curves[if segment < @curves.size { segment } else { segment - @curves.size }],
+    low: if index == 0 { @low } else { 0.0 },
+    high: if index == @stretch_count - 1 { @high } else { 1.0 },
+  }
+}
+
+// Cuts out the walk between two positions. If there's nothing between them, it's a dot.
 pub fn Chain.section(self, start: Position, end: Position, passes_start: Bool) -> Chain {
   require @has(start), @has(end), @is_closed or not passes_start
 
   claim @is_section(result, start, end, passes_start)
 
-  var curves = @curves_between(start, if passes_start { @last_position() } else { end })
-  if passes_start {
-    curves.append(@curves_between(Position { segment: 0, t: 0.0 }, end))
-  }
+  walk = @walk(start, end, passes_start)
+  if walk.stretch_count == 0 { return open([:line(@point_at(start), @point_at(start))]) }
 
-  if curves.is_empty() { curves.push(:line(@point_at(start), @point_at(start))) }
-  open(curves)
+  open(List.filled_by(walk.stretch_count, i => {
+    Stretch { curve, low, high } = walk.stretch(i)
+    curve.section(low, high)
+  }))
 }
 
 pub spec fn Chain.is_section(
@@ -225,35 +270,4 @@ spec fn Chain.is_stretch(self, part: Curve, segment: Int, start: Position, end: 
   0 <= segment < @curves.size
     and 0.0 <= low < high <= 1.0
     and identical(part, @curves[segment].section(low, high))
-}
-
-fn Chain.curves_between(self, start: Position, end: Position) -> List<Curve> {
-  require @has(start), @has(end)
-
-  claim is_unbroken(result) and @runs_between(result, start, end)
-  claim if result.size > 0 and end.t == 1.0 {
-    meet(result[result.size - 1].end(), @curves[end.segment].end())
-  }
-
-  claim if result.size > 0 and start.t == 0.0 {
-    meet(result[0].start(), @curves[start.segment].start())
-  }
-
-  var curves = List<Curve>()
-  for segment in start.segment..end.segment + 1 {
-    invariant curves.size
-      == if segment > end.segment {
-        count_between(start, end)
-      } else {
-        max(segment - first_after(start), 0)
-      }
-
-    invariant every i, part in curves { @is_stretch(part, first_after(start) + i, start, end) }
-
-    low = if segment == start.segment { start.t } else { 0.0 }
-    high = if segment == end.segment { end.t } else { 1.0 }
-    if low < high { curves.push(@curves[segment].section(low, high)) }
-  }
-
-  curves
 }

@@ -1,8 +1,8 @@
 // Walks a pen along a chain, and finds the stations that its polygons need.
 import vectors { vec2 }
 import ./arc_length { Measured }
-import ./chain { Chain, Position }
-import ./curve { Curve, Vector2 }
+import ./chain { Chain, Position, Stretch, first_position }
+import ./curve { Vector2 }
 import ./dashes { Location, Part }
 import ./fill { Fill }
 import ./pen { Join, Pen }
@@ -16,16 +16,8 @@ import ./velocity
 const along_x = vec2(1.0, 0.0)
 
 pub fn add_chain(edit fill: Fill, chain: Chain, pen: Pen) fails TooManyPoints {
-  if pen.radius == 0.0 { return }
-
-  var route = Route {}
-  for curve in chain.curves { route.follow(curve, 0.0, 1.0, fill, pen) }
-
-  if route.stations.is_empty() {
-    stroke_polygons.add_dot(edit fill, chain.start().xy(), along_x, pen)
-  } else {
-    route.finish(edit fill, chain.is_closed, pen)
-  }
+  whole = Part { start: first_position, end: chain.last_position(), passes_start: false }
+  add_part(edit fill, chain, whole, chain.is_closed, pen, () => along_x)
 }
 
 // A dash is followed along the chain's own curves. Cutting it out first would round its control
@@ -35,30 +27,31 @@ pub fn add_dash(edit fill: Fill, measured: Measured, location: Location, pen: Pe
   require location.is_on(measured.chain)
 
   chain = measured.chain
-  :part(Part { start, end, passes_start }) = location else return add_chain(edit fill, chain, pen)
+  :part(part) = location else return add_chain(edit fill, chain, pen)
+  add_part(edit fill, chain, part, is_closed: false, pen, () => dot_direction(measured, part.start))
+}
+
+// If the pen never moves, the stroke is a dot, and the caller says which way it faces.
+fn add_part(
+  edit fill: Fill,
+  chain: Chain,
+  part: Part,
+  is_closed: Bool,
+  pen: Pen,
+  direction_if_dot: fn() -> Vector2,
+) fails TooManyPoints {
+  require chain.has(part.start), chain.has(part.end)
+
   if pen.radius == 0.0 { return }
 
   var route = Route {}
-  route.follow_between(
-    chain,
-    start,
-    if passes_start { chain.last_position() } else { end },
-    fill,
-    pen,
-  )
-  if passes_start {
-    route.follow_between(chain, Position { segment: 0, t: 0.0 }, end, fill, pen)
-  }
+  walk = chain.walk(part.start, part.end, part.passes_start)
+  for i in 0..walk.stretch_count { route.follow(walk.stretch(i), fill, pen) }
 
   if route.stations.is_empty() {
-    stroke_polygons.add_dot(
-      edit fill,
-      chain.point_at(start).xy(),
-      dot_direction(measured, start),
-      pen,
-    )
+    stroke_polygons.add_dot(edit fill, chain.point_at(part.start).xy(), direction_if_dot(), pen)
   } else {
-    route.finish(edit fill, is_closed: false, pen)
+    route.finish(edit fill, is_closed, pen)
   }
 }
 
@@ -73,26 +66,8 @@ fn dot_direction(measured: Measured, dot: Position) -> Vector2 {
 // Where the pen has been so far.
 type Route { stations: List<Station> = [], cusps: List<Vector2> = [] }
 
-fn Route.follow_between(
-  edit self,
-  chain: Chain,
-  start: Position,
-  end: Position,
-  fill: Fill,
-  pen: Pen,
-) fails TooManyPoints {
-  require chain.has(start), chain.has(end)
-
-  for segment in start.segment..end.segment + 1 {
-    low = if segment == start.segment { start.t } else { 0.0 }
-    high = if segment == end.segment { end.t } else { 1.0 }
-    if low < high { @follow(chain.curves[segment], low, high, fill, pen) }
-  }
-}
-
-fn Route.follow(edit self, curve: Curve, low: F64, high: F64, fill: Fill, pen: Pen)
-    fails TooManyPoints {
-  for i, each in piece.between_standstills(curve, low, high) {
+fn Route.follow(edit self, stretch: Stretch, fill: Fill, pen: Pen) fails TooManyPoints {
+  for i, each in piece.between_standstills(stretch.curve, stretch.low, stretch.high) {
     (at, direction) = (each.curve.start().xy(), each.start_direction())
     if edit @stations.last() is some(last) {
       // Inside a segment, the pen turns on the spot.
