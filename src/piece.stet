@@ -1,4 +1,4 @@
-// A piece of a curve from one standstill to the next, and how well two stations stand for it.
+// A piece of a curve from one standstill to the next, and the steps that a pen takes along it.
 import ./bounds
 import ./curve { Curve, Vector2 }
 import ./precision
@@ -96,7 +96,7 @@ pub fn Piece.start_direction(self) -> Vector2 {
   first_direction(@hodograph.first, @hodograph.middle, @hodograph.last)
 }
 
-pub fn Piece.end_direction(self) -> Vector2 {
+fn Piece.end_direction(self) -> Vector2 {
   first_direction(@hodograph.last, @hodograph.middle, @hodograph.first)
 }
 
@@ -104,7 +104,7 @@ fn first_direction(a: Vector2, b: Vector2, c: Vector2) -> Vector2 {
   a.normalize() else b.normalize() else c.normalize() else panic("a piece moves")
 }
 
-pub fn Piece.halves(self) -> (Piece, Piece) {
+fn Piece.halves(self) -> (Piece, Piece) {
   (before, after) = @curve.split(0.5)
   (
     Piece { curve: before, hodograph: @hodograph.section(0.0, 0.5), scale: @scale / 2.0 },
@@ -121,7 +121,7 @@ const min_alignment = 0.7
 //
 // The fill is what the pen would sweep if its center and its direction each moved evenly from
 // one end to the other. So this bounds how far any point of the true pen gets from that one.
-pub fn Piece.is_simple(self, radius: F64, allowed_error: F64) -> Bool {
+fn Piece.is_simple(self, radius: F64, allowed_error: F64) -> Bool {
   Hodograph { first, middle, last } = @hodograph
   (start, end) = (@start_direction(), @end_direction())
   is_aligned = start.dot(end) >= min_alignment
@@ -167,4 +167,38 @@ fn slope(rise: F64, run: F64) -> F64 {
 // The speed at an end may be 1e-14 of the curve's, so it can take 47 halvings to get near enough
 // for the direction to settle, and 30 more to settle it for the widest pen. A piece that still
 // isn't simple after this many has a cusp in it.
-pub const max_halvings = 128
+const max_halvings = 128
+
+// What the pen does next. It either moves to a point, where it has a direction, or meets a cusp at
+// one, and leaves that in a direction.
+pub type Step = move(Vector2, Vector2) | cusp(Vector2, Vector2)
+
+pub fn turns_back(arriving: Vector2, leaving: Vector2) -> Bool { arriving.dot(leaving) < 0.0 }
+
+// Gives the steps from the piece's start to its end, by halving it until each part is simple.
+//
+// Most cusps are between pieces. But one that's on the edge of counting as a standstill can be left
+// inside a piece, and then halving either lands right on it or closes in on it.
+// allow(deep-input): halvings_left starts at max_halvings.
+pub fn Piece.trace<E>(
+  self,
+  radius: F64,
+  allowed_error: F64,
+  visit: fn(Step) fails E,
+  halvings_left: Size = max_halvings,
+) fails E {
+  decreases halvings_left
+
+  if @is_simple(radius, allowed_error) { return visit(:move(@curve.end().xy(), @end_direction())) }
+
+  // By now the piece is just a point.
+  if halvings_left == 0 { return visit(:cusp(@curve.end().xy(), @end_direction())) }
+
+  (first, second) = @halves()
+  first.trace(radius, allowed_error, visit, halvings_left - 1)
+  if turns_back(first.end_direction(), second.start_direction()) {
+    visit(:cusp(second.curve.start().xy(), second.start_direction()))
+  }
+
+  second.trace(radius, allowed_error, visit, halvings_left - 1)
+}

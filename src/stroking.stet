@@ -6,7 +6,7 @@ import ./curve { Vector2 }
 import ./dashes { Location, Part }
 import ./fill { Fill }
 import ./pen { Join, Pen }
-import ./piece { Piece }
+import ./piece { Piece, turns_back }
 import ./point_limit { TooManyPoints }
 import ./precision
 import ./stroke_polygons { Station }
@@ -66,19 +66,20 @@ fn dot_direction(measured: Measured, dot: Position) -> Vector2 {
 // Where the pen has been so far.
 type Route { stations: List<Station> = [], cusps: List<Vector2> = [] }
 
-fn Route.follow(edit self, stretch: Stretch, fill: Fill, pen: Pen) fails TooManyPoints {
-  for i, each in piece.between_standstills(stretch.curve, stretch.low, stretch.high) {
-    (at, direction) = (each.curve.start().xy(), each.start_direction())
-    if edit @stations.last() is some(last) {
-      // Inside a segment, the pen turns on the spot.
-      if i > 0 and last.arriving.dot(direction) < 0.0 { @cusps.push(at) }
-      last = station(last.at, last.arriving, direction, if i > 0 { :round } else { pen.join }, pen)
-    } else {
-      @stations.push(station(at, direction, direction, pen.join, pen))
-    }
+// Why the pen turns on the spot, and how. At a joint it makes the caller's join. Inside a segment
+// it swivels round, and if it's turning back then that's a cusp, which also gets a disc.
+table Turn   | is_round: Bool | has_disc: Bool {
+  joint      | false          | false
+  standstill | true           | false
+  cusp       | true           | true
+}
 
-    @sweep(each, fill, pen, piece.max_halvings)
-  }
+// The point is the path's own, which the last station may lag behind by rounding.
+fn Route.turn(edit self, turn: Turn, at: Vector2, leaving: Vector2, pen: Pen) {
+  edit last = @stations.last() else panic("the pen has set off")
+  join: Join = if turn.is_round { :round } else { pen.join }
+  last = station(last.at, last.arriving, leaving, join, pen)
+  if turn.has_disc { @cusps.push(at) }
 }
 
 // A turn that's too slight to show is left for the piece after it to make.
@@ -87,39 +88,31 @@ fn station(at: Vector2, arriving: Vector2, leaving: Vector2, join: Join, pen: Pe
   Station { at, arriving, leaving: if is_corner { leaving } else { arriving }, join }
 }
 
-// Adds every station but the piece's start, which is already there.
-// allow(deep-input): halvings_left starts at max_halvings.
-fn Route.sweep(edit self, part: Piece, fill: Fill, pen: Pen, halvings_left: Size)
-    fails TooManyPoints {
-  decreases halvings_left
-
-  if part.is_simple(pen.radius, pen.edge_error()) {
-    last = @stations.last() else panic("a piece's start is already there")
-    @stations.push(next_station(last, part.curve.end().xy(), part.end_direction(), pen))
-
-    // Each station gives at least one point on each side.
-    return fill.check_room(2 * @stations.size)
+fn Route.follow(edit self, stretch: Stretch, fill: Fill, pen: Pen) fails TooManyPoints {
+  for i, each in piece.between_standstills(stretch.curve, stretch.low, stretch.high) {
+    @set_off(each, is_at_joint: i == 0, pen)
+    each.trace(pen.radius, pen.edge_error(), step => match step {
+      :move(at, direction) => @advance(at, direction, fill, pen)
+      :cusp(at, leaving) => @turn(:cusp, at, leaving, pen)
+    })
   }
-
-  // A cusp that's on the edge of counting as a standstill can be left inside a piece. Halving then
-  // either closes in on it, until the piece is just a point, or lands right on it.
-  if halvings_left == 0 {
-    return @add_cusp(part.curve.end().xy(), part.end_direction(), pen)
-  }
-
-  (first, second) = part.halves()
-  @sweep(first, fill, pen, halvings_left - 1)
-  if first.end_direction().dot(second.start_direction()) < 0.0 {
-    @add_cusp(second.curve.start().xy(), second.start_direction(), pen)
-  }
-
-  @sweep(second, fill, pen, halvings_left - 1)
 }
 
-fn Route.add_cusp(edit self, at: Vector2, leaving: Vector2, pen: Pen) {
-  edit last = @stations.last() else panic("a piece's start is already there")
-  last = station(last.at, last.arriving, leaving, :round, pen)
-  @cusps.push(at)
+// Faces the pen along the next piece, which starts at a joint or else at a standstill.
+fn Route.set_off(edit self, next: Piece, is_at_joint: Bool, pen: Pen) {
+  (at, leaving) = (next.curve.start().xy(), next.start_direction())
+  last = @stations.last() else return @stations.push(station(at, leaving, leaving, pen.join, pen))
+  if is_at_joint { return @turn(:joint, at, leaving, pen) }
+  @turn(if turns_back(last.arriving, leaving) { :cusp } else { :standstill }, at, leaving, pen)
+}
+
+fn Route.advance(edit self, at: Vector2, direction: Vector2, fill: Fill, pen: Pen)
+    fails TooManyPoints {
+  last = @stations.last() else panic("the pen has set off")
+  @stations.push(next_station(last, at, direction, pen))
+
+  // Each station gives at least one point on each side.
+  fill.check_room(2 * @stations.size)
 }
 
 // A move or a turn that's about as small as rounding could come out backward. That would give a
