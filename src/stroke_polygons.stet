@@ -8,15 +8,10 @@ import math { pi, tau }
 import vectors { vec2 }
 import ./curve { Vector2 }
 import ./fill { Fill }
-import ./pen { Join, Pen }
+import ./pen { Pen }
 import ./point_limit { TooManyPoints }
-import ./precision
-
-// A place where the pen stands square to the path. Its two directions have a length of 1. If they
-// differ it's a corner, and has the join.
-pub data Station { at: Vector2, arriving: Vector2, leaving: Vector2, join: Join }
-
-fn Station.is_corner(self) -> Bool { @arriving != @leaving }
+import ./station { Station, right_of, tip }
+import ./swings
 
 // Adds an open stroke, which goes up its right side and back down its left.
 pub fn add_open(edit fill: Fill, take stations: List<Station>, pen: Pen) fails TooManyPoints {
@@ -67,13 +62,6 @@ fn turn_back(edit stations: List<Station>) {
   }
 }
 
-fn right_of(direction: Vector2) -> Vector2 { -direction.perpendicular() }
-
-// Where the pen's right end is.
-fn tip(at: Vector2, direction: Vector2, pen: Pen) -> Vector2 {
-  at + right_of(direction) * pen.radius
-}
-
 // Adds the edge of all that the pen's right half sweeps going forward. What it sweeps going
 // backward goes into the fill as polygons of its own.
 fn add_right_side(
@@ -83,8 +71,7 @@ fn add_right_side(
   is_closed: Bool,
   pen: Pen,
 ) fails TooManyPoints {
-  var swing = Swing {}
-  pivots = pivots_of(stations, is_closed, pen)
+  pivots = swings.pivots_of(stations, is_closed, pen)
   for i, station in stations {
     (before, after) = ((i - 1).floor_mod(stations.size), (i + 1) % stations.size)
     (was_swinging, will_swing) = (pivots[before] is not none, pivots[i] is not none)
@@ -105,17 +92,11 @@ fn add_right_side(
       if not will_swing { corners.push(tip(station.at, station.leaving, pen)) }
     }
 
-    if station.is_corner() or not will_swing { swing.finish(edit fill) }
-    if pivots[i] is some(point) {
-      next = stations[after]
-      if corners.last() != point { corners.push(point) }
-      swing.add(tip(station.at, station.leaving, pen), point, tip(next.at, next.arriving, pen))
-    }
-
-    fill.check_room(corners.size + swing.size())
+    if pivots[i] is some(pivot) and corners.last() != pivot { corners.push(pivot) }
+    fill.check_room(corners.size)
   }
 
-  swing.finish(edit fill)
+  swings.add_all(edit fill, stations, pivots, pending: corners.size, pen)
 }
 
 // The cosine of the sharpest turn whose inside is trimmed. Beyond it, rounding moves the miter too
@@ -145,70 +126,6 @@ fn runs_straight(from: Station, to: Station, direction: Vector2, reach: F64, pen
   )
 
   2.0 * reach < run and edge.cross(direction).abs() * (reach / run) <= pen.trim_error()
-}
-
-// In a tight bend to the right, the pen's right half at one station crosses itself at the next. It
-// goes forward up to that pivot, and backward beyond it. This has the one after each station.
-//
-// Two pivots that only differed by rounding could make a tiny loop that runs the wrong way, which
-// is a pinhole. So each is found from the one before, and stays there if that's on the next pen
-// too.
-fn pivots_of(stations: [Station], is_closed: Bool, pen: Pen) -> List<Vector2?> {
-  var pivots = List<Vector2?>()
-  for i, from in stations {
-    is_last = i + 1 == stations.size
-    to = stations[if is_last { 0 } else { i + 1 }]
-    if (is_last and not is_closed) or not swings(from, to, pen) {
-      pivots.push(none)
-      continue
-    }
-
-    known = if not from.is_corner() and pivots.last() is some(some(last)) { last } else { from.at }
-    if is_on_pen(known, to.at, to.arriving) {
-      pivots.push(known)
-    } else if to.at == from.at {
-      pivots.push(from.at)
-    } else if is_last
-        and pivots.first() is some(some(first))
-        and not to.is_corner()
-        and is_on_pen(first, from.at, from.leaving) {
-      pivots.push(first)
-    } else {
-      aside = (to.at - known).dot(to.arriving) / to.arriving.cross(from.leaving)
-      pivots.push(known + right_of(from.leaving) * aside)
-    }
-  }
-
-  pivots
-}
-
-fn swings(from: Station, to: Station, pen: Pen) -> Bool {
-  (travel, retreat) = (to.at - from.at, pen.radius * to.arriving.cross(from.leaving))
-  retreat > max(max(travel.dot(from.leaving), travel.dot(to.arriving)), 0.0)
-}
-
-// This allows much less than a station has to move, so that a real step isn't taken for rounding.
-fn is_on_pen(point: Vector2, at: Vector2, direction: Vector2) -> Bool {
-  size = point.abs().max(at.abs()).max_abs_component()
-  (point - at).dot(direction).abs() <= precision.slack(size) / 4.0
-}
-
-// A run of triangles that the pen's end sweeps backward, each from a pivot out to two tips.
-type Swing { tips: List<Vector2> = [], pivots: List<Vector2> = [] }
-
-fn Swing.size(self) -> Int { @tips.size + @pivots.size }
-
-fn Swing.add(edit self, first_tip: Vector2, point: Vector2, last_tip: Vector2) {
-  if @tips.is_empty() { @tips.push(first_tip) }
-  @tips.push(last_tip)
-  if @pivots.last() != point { @pivots.push(point) }
-}
-
-fn Swing.finish(edit self, edit fill: Fill) fails TooManyPoints {
-  if @tips.is_empty() { return }
-
-  Swing { tips, pivots } = replace(edit self, Swing {})
-  fill.add(pivots + tips.reversed())
 }
 
 // Goes round the outside of a turn to the left.

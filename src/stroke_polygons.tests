@@ -1,5 +1,5 @@
 import ../tests/filling { area, covers, winding }
-import ./pen { Cap }
+import ./pen { Cap, Join }
 
 const east = vec2(1.0, 0.0)
 const north = vec2(0.0, 1.0)

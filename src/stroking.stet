@@ -9,7 +9,8 @@ import ./pen { Join, Pen }
 import ./piece { Piece, turns_back }
 import ./point_limit { TooManyPoints }
 import ./precision
-import ./stroke_polygons { Station }
+import ./station { Station }
+import ./stroke_polygons
 import ./velocity
 
 // A path of no length has no direction, so its square is along the axes.
@@ -78,12 +79,18 @@ table Turn   | is_round: Bool | has_disc: Bool {
 fn Route.turn(edit self, turn: Turn, at: Vector2, leaving: Vector2, pen: Pen) {
   edit last = @stations.last() else panic("the pen has set off")
   join: Join = if turn.is_round { :round } else { pen.join }
-  last = station(last.at, last.arriving, leaving, join, pen)
+  last = turning_station(last.at, last.arriving, leaving, join, pen)
   if turn.has_disc { @cusps.push(at) }
 }
 
 // A turn that's too slight to show is left for the piece after it to make.
-fn station(at: Vector2, arriving: Vector2, leaving: Vector2, join: Join, pen: Pen) -> Station {
+fn turning_station(
+  at: Vector2,
+  arriving: Vector2,
+  leaving: Vector2,
+  join: Join,
+  pen: Pen,
+) -> Station {
   is_corner = (leaving - arriving).length() > pen.slightest_turn()
   Station { at, arriving, leaving: if is_corner { leaving } else { arriving }, join }
 }
@@ -101,7 +108,8 @@ fn Route.follow(edit self, stretch: Stretch, fill: Fill, pen: Pen) fails TooMany
 // Faces the pen along the next piece, which starts at a joint or else at a standstill.
 fn Route.set_off(edit self, next: Piece, is_at_joint: Bool, pen: Pen) {
   (at, leaving) = (next.curve.start().xy(), next.start_direction())
-  last = @stations.last() else return @stations.push(station(at, leaving, leaving, pen.join, pen))
+  last = @stations.last()
+    else return @stations.push(turning_station(at, leaving, leaving, pen.join, pen))
   if is_at_joint { return @turn(:joint, at, leaving, pen) }
   @turn(if turns_back(last.arriving, leaving) { :cusp } else { :standstill }, at, leaving, pen)
 }
@@ -141,6 +149,6 @@ fn Route.finish(take self, edit fill: Fill, is_closed: Bool, pen: Pen) fails Too
 fn joined_up(take stations: List<Station>, pen: Pen) -> List<Station> {
   last = stations.pop() else panic("a route that moves has two ends")
   edit first = stations.first() else panic("a route that moves has two ends")
-  first = station(first.at, last.arriving, first.leaving, pen.join, pen)
+  first = turning_station(first.at, last.arriving, first.leaving, pen.join, pen)
   stations
 }
