@@ -73,30 +73,68 @@ fn add_right_side(
 ) fails TooManyPoints {
   pivots = swings.pivots_of(stations, is_closed, pen)
   for i, station in stations {
-    (before, after) = ((i - 1).floor_mod(stations.size), (i + 1) % stations.size)
-    (was_swinging, will_swing) = (pivots[before] is not none, pivots[i] is not none)
-
-    // Where the edge leaves out a tip, going there and back would only add a crack for rounding.
-    if not station.is_corner() {
-      is_butt = pen.cap == :butt and not is_closed and (i == 0 or after == 0)
-      skips_tip = if is_butt { was_swinging or will_swing } else { was_swinging and will_swing }
-      if not skips_tip { corners.push(tip(station.at, station.leaving, pen)) }
-    } else if station.arriving.cross(station.leaving) >= 0.0 {
-      add_join(edit corners, fill, station, pen)
-    } else if can_trim(stations[before], station, stations[after], pen) {
-      corners.push(miter(station, pen))
-    } else {
-      // The two pieces overlap here. Going by way of the path keeps all of both, however short.
-      if not was_swinging { corners.push(tip(station.at, station.arriving, pen)) }
-      corners.push(station.at)
-      if not will_swing { corners.push(tip(station.at, station.leaving, pen)) }
-    }
-
+    pivot_before = pivots[if i == 0 { stations.size - 1 } else { i - 1 }]
+    swinging = Swinging { before: pivot_before is not none, after: pivots[i] is not none }
+    add_passage(edit corners, fill, station, passage_at(stations, i, is_closed, pen), swinging, pen)
     if pivots[i] is some(pivot) and corners.last() != pivot { corners.push(pivot) }
     fill.check_room(corners.size)
   }
 
   swings.add_all(edit fill, stations, pivots, pending: corners.size, pen)
+}
+
+// How the right edge gets past a station. It's on the outside of a corner that turns left, and on
+// the inside of one that turns right.
+type Passage = smooth | butt_end | outside | trimmed_inside | overlapping_inside
+
+fn passage_at(stations: [Station], i: Int, is_closed: Bool, pen: Pen) -> Passage {
+  require 0 <= i < stations.size
+
+  station = stations[i]
+  if not station.is_corner() {
+    is_end = not is_closed and (i == 0 or i == stations.size - 1)
+    return if is_end and pen.cap == :butt { :butt_end } else { :smooth }
+  }
+
+  if station.arriving.cross(station.leaving) >= 0.0 { return :outside }
+
+  (before, after) = (stations[(i - 1).floor_mod(stations.size)], stations[(i + 1) % stations.size])
+  if can_trim(before, station, after, pen) { :trimmed_inside } else { :overlapping_inside }
+}
+
+// Whether the pen's end swings backward on its way to a station, and on its way from it.
+data Swinging { before: Bool, after: Bool }
+
+// During a swing, the edge runs through the pivots. It leaves out any tip that it would only go to
+// and come straight back from, since that would add a crack for rounding to open.
+fn add_passage(
+  edit corners: List<Vector2>,
+  fill: Fill,
+  station: Station,
+  passage: Passage,
+  swinging: Swinging,
+  pen: Pen,
+) fails TooManyPoints {
+  Station { at, arriving, leaving, .. } = station
+  match passage {
+    :smooth => {
+      is_mid_swing = swinging.before and swinging.after
+      if not is_mid_swing { corners.push(tip(at, leaving, pen)) }
+    }
+    :butt_end => {
+      // This cap runs along the pen, so it passes through a pivot that's beside it.
+      is_beside_swing = swinging.before or swinging.after
+      if not is_beside_swing { corners.push(tip(at, leaving, pen)) }
+    }
+    :outside => add_join(edit corners, fill, station, pen)
+    :trimmed_inside => corners.push(miter(station, pen))
+    :overlapping_inside => {
+      // Going by way of the path keeps all of both pieces, however short.
+      if not swinging.before { corners.push(tip(at, arriving, pen)) }
+      corners.push(at)
+      if not swinging.after { corners.push(tip(at, leaving, pen)) }
+    }
+  }
 }
 
 // The cosine of the sharpest turn whose inside is trimmed. Beyond it, rounding moves the miter too
