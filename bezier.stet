@@ -24,6 +24,7 @@ import ./src/proofs/points
 import ./src/proofs/tracing
 import ./src/stroking
 import ./src/textbook
+import ./src/travel
 import ./src/velocity
 
 pub type Position = chain.Position
@@ -501,7 +502,7 @@ BadDistance is Shown {
 // That's up to 1e-14 of the path's length, or of its largest coordinate if that's more.
 pub fn Ruler.position_at(self, distance: F64) -> Position fails BadDistance {
   if not distance.is_finite() { fail BadDistance { value: distance } }
-  @measured.travel(distance)
+  travel.position_after(@measured, distance)
 }
 
 // Returns the point at position_at(distance).

@@ -210,25 +210,14 @@ pub fn Measured.position_at(self, distance: F64) -> Position {
   Position { segment: span.segment, t: solve(span.velocity(@chain), span, distance) }
 }
 
-// Returns the place that travel reaches after this distance, which goes on round a closed chain. A
-// distance that only misses a joint by rounding is at that joint, so that a cut there has no stub.
-pub fn Measured.travel(self, distance: F64) -> Position {
+// Returns the end of the first segment that reaches a joint's distance, or else the chain's own
+// start or end.
+pub fn Measured.position_of_joint(self, distance: F64) -> Position {
   claim @chain.has(result)
 
-  is_another_lap = @chain.is_closed and @length > 0.0 and not (0.0 <= distance <= @length)
-  along = if is_another_lap { distance.floor_mod(@length) } else { distance }
-  position = @position_at(along)
-  (start, end) = @ends_of(position.segment)
-  joint = if along - start <= end - along { start } else { end }
-  slack = precision.slack(max(@length, @largest_coordinate))
-  if not along.is_near(joint, slack) { return position }
-
   // Where a curve comes to rest, the sum can reach a joint's distance before t reaches 1.
-  if 0.0 < joint < @length { return Position { ..@position_at(joint), t: 1.0 } }
-  if not is_another_lap { return @position_at(joint) }
-
-  // One whole lap is at the chain's end, and any other number of them is at its start.
-  @position_at(if (distance / @length).round() == 1.0 { @length } else { 0.0 })
+  position = @position_at(distance)
+  if 0.0 < distance < @length { Position { ..position, t: 1.0 } } else { position }
 }
 
 fn Span.velocity(self, chain: Chain) -> Velocity {

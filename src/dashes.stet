@@ -2,7 +2,7 @@
 import math
 import ./arc_length { Measured }
 import ./chain { Chain, Position }
-import ./precision
+import ./snapping { Snap }
 
 // Why a dash pattern was refused. :too_short has the least that its lengths may add up to, and
 // :too_many_dashes has the limit.
@@ -23,12 +23,6 @@ BadPattern is Shown {
       :too_many_dashes(limit) => "this pattern would give more dashes than the limit of {limit}"
     }
   }
-}
-
-// Two distances along the path that are this close may differ only by rounding, either in their
-// sums or in the coordinates that they were measured from.
-fn slack_of(measured: Measured) -> F64 {
-  max(precision.finest(measured.length), precision.slack(measured.largest_coordinate))
 }
 
 // Where a dash starts and ends, as distances.
@@ -122,8 +116,8 @@ fn lay_out(pattern: [F64], offset: F64, length: F64, slack: F64, limit: Size) ->
     dashes = if repeat < 0 { cycle.lead_in[..] } else { cycle.dashes[..] }
     for PatternDash { dash, is_joined } in dashes {
       snapped = Dash {
-        start: snap(base + dash.start, length, slack),
-        end: snap(base + dash.end, length, slack),
+        start: snap_to_ends(base + dash.start, length, slack),
+        end: snap_to_ends(base + dash.end, length, slack),
       }
 
       if clip(snapped, length) is some(part) { add_or_join(edit laid, part, is_joined) }
@@ -144,7 +138,7 @@ spec fn is_in_order(dashes: [Dash], length: F64) -> Bool {
 
 // Moves a distance that only misses an end of the path by rounding onto that end. Otherwise a
 // pattern that fits the path exactly could leave a sliver there, which a round cap makes a blob.
-fn snap(distance: F64, length: F64, slack: F64) -> F64 {
+fn snap_to_ends(distance: F64, length: F64, slack: F64) -> F64 {
   if distance.is_near(0.0, slack) { return 0.0 }
   if distance.is_near(length, slack) { length } else { distance }
 }
@@ -183,7 +177,7 @@ pub fn locate_all(measured: Measured, pattern: [F64], offset: F64, limit: Size) 
     every location in result { location.is_on(measured.chain) }
   }
 
-  laid = lay_out(pattern, offset, measured.length, slack_of(measured), limit)
+  laid = lay_out(pattern, offset, measured.length, Snap.dashing.slack(measured), limit)
 
   // A closed path has no ends, so a dash that runs through its start stays in one piece.
   if measured.chain.is_closed
@@ -208,7 +202,8 @@ fn locate(measured: Measured, dash: Dash, passes_start: Bool) -> Location {
 
   claim result.is_on(measured.chain)
 
-  (start, end) = (position_to_cut(measured, dash.start), position_to_cut(measured, dash.end))
+  start = snapping.for_dashing(measured, dash.start)
+  end = snapping.for_dashing(measured, dash.end)
   :part(Part { start, end, passes_start })
 }
 
@@ -229,16 +224,4 @@ fn section(chain: Chain, location: Location) -> Chain {
 
   :part(part) = location else return chain
   chain.section(part.start, part.end, part.passes_start)
-}
-
-// Moves a cut that only misses a joint by rounding onto that joint. Otherwise a dash could have a
-// stub round a corner, which would be drawn with a join, and with its cap facing the wrong way.
-fn position_to_cut(measured: Measured, distance: F64) -> Position {
-  claim measured.chain.has(result)
-
-  position = measured.position_at(distance)
-  (start, end) = measured.ends_of(position.segment)
-  (before, after) = (distance - start, end - distance)
-  if min(before, after) > slack_of(measured) { return position }
-  Position { ..position, t: if before < after { 0.0 } else { 1.0 } }
 }

@@ -11,6 +11,7 @@ import ./point_limit { TooManyPoints }
 import ./precision
 import ./station { Station }
 import ./stroke_polygons
+import ./travel
 import ./velocity
 
 // A path of no length has no direction, so its square is along the axes.
@@ -60,7 +61,12 @@ fn add_part(
 fn dot_direction(measured: Measured, dot: Position) -> Vector2 {
   require measured.chain.has(dot)
 
-  position = if dot.t == 0.0 { measured.travel(measured.distance_at(dot)) } else { dot }
+  position = if dot.t == 0.0 {
+    travel.position_after(measured, measured.distance_at(dot))
+  } else {
+    dot
+  }
+
   velocity.direction_at(measured.chain, position)?.xy() else along_x
 }
 
