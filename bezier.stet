@@ -17,9 +17,10 @@ import ./src/fill { Fill }
 import ./src/flattening
 import ./src/nearest
 import ./src/pen { Pen }
-import ./src/placing { Placement }
+import ./src/placing
 import ./src/point_limit
 import ./src/precision
+import ./src/proofs/placements
 import ./src/proofs/points
 import ./src/proofs/tracing
 import ./src/stroking
@@ -307,17 +308,50 @@ pub fn Path.placed(self, scale: F64, offset: Point) -> Path<Point> fails BadScal
       and identical(result.space, @space)
   }
 
-  placing.check_scale(scale)
-  Path { space: @space, chain: @space.placement(scale, offset).place(@chain) }
+  Path { space: @space, chain: @space.place(@chain, scale, offset) }
 }
 
-fn Space.placement(self, scale: F64, offset: Point) -> Placement<Point> fails BadCoordinate {
-  Placement { scale, offset: @locate(offset), read: @read, build: @build }
+fn Space.place(self, original: Chain, scale: F64, offset: Point) -> Chain
+    fails BadScale | BadCoordinate {
+  claim (fails BadScale) != (0.0 < scale < F64.infinity())
+  claim if 0.0 < scale < F64.infinity() { succeeds == @can_place(original, scale, offset) }
+  claim if succeeds { placing.is_placed(result, original, scale, @read(offset)) }
+
+  placing.check_scale(scale)
+  shift = @locate(offset)
+  curves = original.curves.map(each => @hold(placing.place_curve(each, scale, shift)))
+  proof placements.joints_stay_closed(original, curves, scale, shift)
+  original.with_curves(curves)
+}
+
+// Returns a curve as it is, unless one of its points is out of range. The user's point is only
+// built to be checked, so a coarse type doesn't round the curve.
+fn Space.hold(self, placed: Curve) -> Curve fails BadCoordinate {
+  claim succeeds == @can_hold(placed)
+  claim if succeeds { identical(result, placed) }
+
+  placed.map(at => {
+    precision.check_point(at)
+    _ = @locate(@build(at))
+    at
+  })
 }
 
 spec fn Space.can_place(self, original: Chain, scale: F64, offset: Point) -> Bool {
-  placement = Placement<Point> { scale, offset: @read(offset), read: @read, build: @build }
-  @accepts(offset) and placement.can_place(original)
+  @accepts(offset)
+    and every each in original.curves { @can_hold(textbook.placed(each, scale, @read(offset))) }
+}
+
+// Every control point is in range, both as it is and as the user's point type holds it.
+spec fn Space.can_hold(self, placed: Curve) -> Bool {
+  held: Curve = match placed {
+    :line(a, b) => :line(@read(@build(a)), @read(@build(b)))
+    :quadratic(a, b, c) => :quadratic(@read(@build(a)), @read(@build(b)), @read(@build(c)))
+    :cubic(a, b, c, d) =>
+      :cubic(@read(@build(a)), @read(@build(b)), @read(@build(c)), @read(@build(d)))
+  }
+
+  textbook.fits_all_axes(placed, 1e100) and textbook.fits_all_axes(held, 1e100)
 }
 
 // The lowest and the highest corner of a box whose sides run along the axes.
@@ -480,8 +514,7 @@ pub fn Ruler.placed(self, scale: F64, offset: Point) -> Ruler<Point>
       and arc_length.can_measure(result.measured.chain, @measured.accuracy)
   }
 
-  placing.check_scale(scale)
-  placed = @space.placement(scale, offset).place(@measured.chain)
+  placed = @space.place(@measured.chain, scale, offset)
   Ruler { space: @space, measured: @measured.for_placed(placed, scale) }
 }
 

@@ -75,10 +75,8 @@ test "a closed chain that's moved to where its accuracy is no longer the finest 
   expect 1000.0 * distant.placed(1.0, -away).error_bound() <= 0.002
 }
 
-fn same(point: Vector) -> Vector { point }
-
 fn place(original: Chain, scale: F64, offset: Vector) -> Chain {
-  placing.Placement<Vector> { scale, offset, read: same, build: same }.place(original)
+  original.with_curves(original.curves.map(curve => placing.place_curve(curve, scale, offset)))
 }
 
 fn Measured.placed(self, scale: F64, offset: Vector) -> Measured {

@@ -33,6 +33,15 @@ pub fn closed(take curves: List<Curve>) -> Chain {
   Chain { pauses: pauses_in(curves), curves, is_closed: true }
 }
 
+// A chain of other curves, which is closed if this one is.
+pub fn Chain.with_curves(self, take curves: List<Curve>) -> Chain {
+  require curves.size > 0
+  proved require is_unbroken(curves)
+  proved require if @is_closed { meet(curves[curves.size - 1].end(), curves[0].start()) }
+
+  if @is_closed { closed(curves) } else { open(curves) }
+}
+
 // A whole run of curves that are each a single point, from the first up to but not including the
 // end. A recorded track can stand still for a long time, so these are found once.
 pub data Pause { first: Size, end: Size }

@@ -48,6 +48,15 @@ pub fn Curve.moves(self) -> Bool {
   }
 }
 
+// The same kind of curve, with a function applied to each control point, from the start on.
+pub fn Curve.map<E>(self, f: fn(Vector) -> Vector fails E) -> Curve fails E {
+  match self {
+    :line(a, b) => :line(f(a), f(b))
+    :quadratic(a, b, c) => :quadratic(f(a), f(b), f(c))
+    :cubic(a, b, c, d) => :cubic(f(a), f(b), f(c), f(d))
+  }
+}
+
 // The length of the polyline through the control points, which the curve's own never exceeds.
 pub fn Curve.polygon_length(self) -> F64 {
   match self {
