@@ -32,10 +32,10 @@ pub fn Snap.slack(self, measured: Measured) -> F64 {
 data Joint { t: Fraction, distance: F64 }
 
 // Returns the segment's nearer end, if the distance is within the slack of it.
-fn Snap.joint_near(self, measured: Measured, segment: Size, distance: F64) -> Joint? {
+inline fn Snap.joint_near(self, measured: Measured, segment: Size, distance: F64) -> Joint? {
   (start, end) = measured.ends_of(segment)
   (before, after) = (distance - start, end - distance)
-  is_end = if before == after { @tie_goes_to_end } else { after < before }
+  is_end = if @tie_goes_to_end { after <= before } else { after < before }
   joint = if is_end { Joint { t: 1.0, distance: end } } else { Joint { t: 0.0, distance: start } }
   if distance.is_near(joint.distance, @slack(measured)) { joint } else { none }
 }
@@ -51,7 +51,7 @@ pub fn for_dashing(measured: Measured, distance: F64) -> Position {
 
 // Returns a ruler's position, and its distance once it has been moved. A joint has just one
 // position, whichever side of it the distance falls on.
-pub fn for_ruler(measured: Measured, distance: F64) -> (Position, F64) {
+pub inline fn for_ruler(measured: Measured, distance: F64) -> (Position, F64) {
   claim measured.chain.has(result.0)
 
   position = measured.position_at(distance)
