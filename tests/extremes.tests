@@ -1,8 +1,9 @@
 // The other generated paths sit on a grid. These mix coordinates of wildly different sizes.
-import bezier { Bounds, Segment }
+import bezier { Bounds }
 import random
 import ./model
-import ./shapes { Point3, at, offered, world, xyz }
+import ./refusals { finest_for }
+import ./shapes { Point3, at, world, xyz }
 
 fn wild_point(edit rng: random.Rng, largest_power: Int) -> Point3 {
   xyz(0, 0, 0).map(_ => {
@@ -22,7 +23,7 @@ test "every operation holds up on coordinates of any size" (seed: u64) {
     :cubic_to(points[5], points[6], points[6]),
   ])
 
-  finest = offered(() => path.length(0)) else panic("zero is refused")
+  finest = finest_for(asked => path.length(asked))
   ruler = path.ruler(finest)
   distance = ruler.length() * rng.float()
   position = ruler.position_at(distance)
@@ -35,7 +36,7 @@ test "every operation holds up on coordinates of any size" (seed: u64) {
   expect corners.all(corner => corner.max(low) == corner and corner.min(high) == corner)
 
   target = points[7]
-  accuracy = offered(() => path.nearest(target, 0)) else panic("zero is refused")
+  accuracy = finest_for(asked => path.nearest(target, asked))
   found = path.nearest(target, accuracy)
   expect corners.all(corner => found.distance <= model.distance(corner, target) + accuracy)
 }
@@ -54,8 +55,8 @@ test "a ruler that's placed from any size to any other agrees with a new one" (s
   scale = (0.1 + 0.9 * rng.float()) * 10.0.pow(F64(new_power - power))
   offset = each(wild_point(edit rng, new_power + rng.between(0, 9)), -away * scale)
   path = original.placed(scale, offset)
-  finest = offered(() => path.ruler(0)) else panic("zero is refused")
-  old_finest = offered(() => original.ruler(0)) else panic("zero is refused")
+  finest = finest_for(asked => path.ruler(asked))
+  old_finest = finest_for(asked => original.ruler(asked))
   accuracy = each(1.0, 1e6) * max(finest, old_finest)
 
   (ruler, fresh) = (original.ruler(accuracy).placed(scale, offset), path.ruler(finest))

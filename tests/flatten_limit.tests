@@ -1,4 +1,5 @@
 import bezier { Segment, TooFine, TooManyPoints }
+import ./refusals { exceeded_limit }
 import ./shapes { Point2, Shape, arch, plane, square, xy }
 
 // It runs along the arch and back this many times.
@@ -9,12 +10,6 @@ fn arches(trips: Size) -> bezier.Path<Point2> {
   ]
 
   plane.path(xy(0, 0), List.filled_by(2 * trips, i => there_and_back[i % 2]))
-}
-
-// A failed `expect … fails` would print every point.
-fn exceeded_limit<T>(call: fn() -> T fails TooFine | TooManyPoints) -> Size? {
-  _ = call() catch TooManyPoints(refusal) { return refusal.limit }
-  none
 }
 
 test "an outline of more than ten million points is refused" {

@@ -1,6 +1,7 @@
 import bezier { Bounds }
 import ./model
-import ./shapes { Point3, Shape, arch, offered, plane, square, xy, world, xyz }
+import ./refusals { offered }
+import ./shapes { Point3, Shape, arch, plane, square, world, xy, xyz }
 
 test "lines flatten to their own corners" {
   expect square().flatten(1e-9) == [xy(0, 0), xy(10, 0), xy(10, 10), xy(0, 10), xy(0, 0)]

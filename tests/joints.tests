@@ -1,6 +1,7 @@
 import bezier { Direction }
 import ./model
-import ./shapes { Shape, Sides, at, offered, plane, square, staircase, xy }
+import ./refusals { finest_for }
+import ./shapes { Shape, Sides, at, plane, square, staircase, xy }
 
 test "a distance that misses a corner by rounding is at the corner" {
   (from, to, distance) = each((0.1, 0.3, 0.2), (0.3, 0.9, 0.6))
@@ -75,7 +76,7 @@ test "a sample isn't moved onto a joint" {
 test "a split at a corner's distance has whole sides on either hand" (sides: Sides) {
   step = each(1.0, 0.1, 0.3 / 7.0)
   path = staircase(sides, step, each(0.0, 100.1, -4_000_000.1))
-  ruler = path.ruler(offered(() => path.ruler(0)) else panic("zero is refused"))
+  ruler = path.ruler(finest_for(asked => path.ruler(asked)))
   var steps = 0
   for i, side in sides {
     steps += 1 + side.extra_steps
@@ -86,7 +87,7 @@ test "a split at a corner's distance has whole sides on either hand" (sides: Sid
 
 test "a distance is at a joint just when it's within rounding of one, on any lap" (shape: Shape) {
   path = shape.path()
-  finest = offered(() => path.ruler(0)) else panic("zero is refused")
+  finest = finest_for(asked => path.ruler(asked))
   ruler = path.ruler(each(finest, shape.frame.unit))
   length = ruler.length()
   if length == 0.0 { return }

@@ -1,5 +1,6 @@
 import ./model
-import ./shapes { Accuracy, Place, Shape, arch, offered, plane, world, xy, xyz }
+import ./refusals { finest_for }
+import ./shapes { Accuracy, Place, Shape, arch, plane, world, xy, xyz }
 
 test "an arch's top is in the same place 1,000 laps on, or back" {
   ruler = plane.closed_path(xy(0, 0), arch().segments()).ruler(each(0.001, 1e-6))
@@ -21,7 +22,7 @@ test "a place is as far along as was asked, 1,000 laps on or back" (
   place: Place,
 ) {
   path = Shape { ..shape, is_closed: true }.path()
-  finest = offered(() => path.ruler(0)) else panic("zero is refused")
+  finest = finest_for(asked => path.ruler(asked))
   allowed = max(accuracy.units * shape.frame.unit, 1000.0 * finest)
   ruler = path.ruler(allowed)
   length = model.curves(path).sum(each => model.length(each))
@@ -44,7 +45,7 @@ test "rounding leaves room for 1,000 laps at 1,000 times the finest accuracy" {
     :cubic_to((start + first) * unit, (start + second) * unit, (start + end) * unit),
   ])
 
-  accuracy = 1000.0 * (offered(() => path.ruler(0)) else panic("zero is refused"))
+  accuracy = 1000.0 * finest_for(asked => path.ruler(asked))
   point = path.ruler(accuracy).point_at((each(1000.0, -999.0) * lap - 1.0) * unit)
   expect (point - (start + xy(1, 0)) * unit).length() <= accuracy
 }

@@ -1,6 +1,7 @@
 import bezier { Segment }
 import ./model
-import ./shapes { Accuracy, Point2, Shape, arch, offered, plane, square, world, xy, xyz }
+import ./refusals { finest_for, offered }
+import ./shapes { Accuracy, Point2, Shape, arch, plane, square, world, xy, xyz }
 
 test "lines are measured exactly" {
   expect square().length(each(1e-9, F64.infinity())) == 40.0
@@ -67,7 +68,7 @@ test "a length agrees with Simpson's rule" (shape: Shape, accuracy: Accuracy) {
 
 test "the finest accuracy that's offered can be reached" (shape: Shape) {
   path = shape.path()
-  finest = offered(() => path.length(0)) else panic("zero is refused")
+  finest = finest_for(asked => path.length(asked))
 
   // Splitting moves every span, so the two sides of this are worked out quite differently.
   (first, second) = path.split(shapes.at(0, 0.3))

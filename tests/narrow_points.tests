@@ -1,6 +1,7 @@
 // Placing with point types that hold less than an F64 does.
 import bezier { BadCoordinate, BadScale, Segment, Space, TooFine }
 import vectors { Axis, Vec2, Vec3, vec2, vec3 }
+import ./refusals { refused_coordinate }
 import ./shapes { GridPoint, Point3, Shape, arch, xy }
 
 type Single = Vec2<F32>
@@ -66,11 +67,6 @@ fn new_path(original: bezier.Path<Point3>) -> bezier.Path<Single3> fails BadCoor
   })
 
   singles_3d.path(narrowed(original.start()), segments)
-}
-
-fn refused_coordinate<T>(call: fn() -> T fails BadScale | BadCoordinate | TooFine) -> F64? {
-  _ = call() catch BadCoordinate(refusal) { return refusal.value }
-  none
 }
 
 // The largest F32 is about 3.4e38, so at these scales only some of the grid fits.

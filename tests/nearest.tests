@@ -1,6 +1,7 @@
 import bezier { BadCoordinate, Nearest }
 import ./model
-import ./shapes { Accuracy, GridPoint, Place, Shape, arch, at, offered, plane, square, xy }
+import ./refusals { finest_for, offered }
+import ./shapes { Accuracy, GridPoint, Place, Shape, arch, at, plane, square, xy }
 
 test "the nearest point on a line is exact, whatever the accuracy" {
   accuracy = each(1e-9, 100.0, F64.infinity())
@@ -46,7 +47,7 @@ test "a bad target or too fine an accuracy is refused" {
 test "no point on the path is nearer" (shape: Shape, on_grid: GridPoint, accuracy: Accuracy) {
   path = shape.path()
   target = shape.in_frame(on_grid)
-  finest = offered(() => path.nearest(target, 0)) else panic("zero is refused")
+  finest = finest_for(asked => path.nearest(target, asked))
   allowed = each(accuracy.units * shape.frame.unit, finest)
   found = path.nearest(target, allowed)
   expect found.point == path.point_at(found.position)
@@ -59,6 +60,6 @@ test "no point on the path is nearer" (shape: Shape, on_grid: GridPoint, accurac
 test "a point on the path is found again" (shape: Shape, place: Place) {
   path = shape.path()
   target = path.point_at(place.on(path))
-  finest = offered(() => path.nearest(target, 0)) else panic("zero is refused")
+  finest = finest_for(asked => path.nearest(target, asked))
   expect path.nearest(target, finest).distance <= finest
 }

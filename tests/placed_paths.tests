@@ -1,5 +1,6 @@
 import bezier { BadCoordinate, BadScale, Bounds, Direction }
 import ./model
+import ./refusals { refused_coordinate }
 import ./shapes { GridPoint, Place, Shape, arch, at, plane, square, world, xy, xyz }
 
 test "a placed arch is scaled and then moved, and the original stays" {
@@ -45,11 +46,6 @@ test "a bad scale is refused, before a bad offset" {
   }
 
   panic("it's refused")
-}
-
-fn refused_coordinate<T>(call: fn() -> T fails BadScale | BadCoordinate) -> F64? {
-  _ = call() catch BadCoordinate(refusal) { return refusal.value }
-  none
 }
 
 test "an offset or a placed point is refused as a new path's would be" {

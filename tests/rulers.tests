@@ -1,6 +1,7 @@
 import bezier { BadDistance, BadPosition, Direction }
 import ./model
-import ./shapes { Accuracy, Place, Shape, arch, at, offered, plane, square, xy }
+import ./refusals { offered }
+import ./shapes { Accuracy, Place, Shape, arch, at, plane, square, xy }
 
 test "a ruler finds places by distance, and distances by place" {
   ruler = square().ruler(1e-6)

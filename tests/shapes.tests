@@ -1,5 +1,5 @@
 // The paths that the tests share: a few by hand, and a type for generating more.
-import bezier { BadCoordinate, Position, Segment, Space, TooFine, TooManyPoints }
+import bezier { Position, Segment, Space }
 import vectors { Vec2, Vec3, vec2, vec3 }
 
 pub type Point2 = Vec2<F64>
@@ -70,12 +70,6 @@ pub data Place { segment: u8, twelfths: u8 }
 
 pub fn Place.on(self, path: bezier.Path<Point3>) -> Position {
   at(Int(@segment) % path.segment_count(), F64(@twelfths % 13) / 12.0)
-}
-
-// The finest tolerance that a refusal offers, or none if the call isn't refused.
-pub fn offered<T>(call: fn() -> T fails TooFine | BadCoordinate | TooManyPoints) -> F64? {
-  _ = call() catch TooFine(refusal) { return refusal.finest }
-  none
 }
 
 // A generated accuracy, in units of a shape's grid.
