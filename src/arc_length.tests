@@ -1,3 +1,4 @@
+import arrays
 import vectors { vec3 }
 import ./curve { Curve, Vector }
 import ./placing
@@ -6,16 +7,19 @@ data Corner { x: i8, y: i8 }
 
 fn Corner.vector(self) -> Vector { vec3(F64(@x), F64(@y), 0.0) }
 
+// A cubic through the first four corners, and then a quadratic through the fifth to the end.
+fn two_curves(corners: [Corner; 5], end: Corner) -> List<Curve> {
+  [a, b, c, d, e] = arrays.map(corners, corner => corner.vector())
+  [:cubic(a, b, c, d), :quadratic(d, e, end.vector())]
+}
+
 // A length is usually far better than its error bound, so known answers wouldn't show that the
 // bound had stopped being met.
 test "the spans cover each curve, and their error bounds add up to half the accuracy" (
-  corners: [Corner; 6],
+  corners: [Corner; 5],
+  end: Corner,
 ) {
-  [a, b, c, d, e, f] = corners
-  curves: List<Curve> = [
-    :cubic(a.vector(), b.vector(), c.vector(), d.vector()),
-    :quadratic(d.vector(), e.vector(), f.vector()),
-  ]
+  curves = two_curves(corners, end)
   accuracy = each(1.0, 1e-4, 1e-8)
   measured = measure(chain.open(curves), accuracy)
 
@@ -32,11 +36,7 @@ test "the spans cover each curve, and their error bounds add up to half the accu
 test "on a closed chain, the error bounds of 1,000 laps add up to half the accuracy" (
   corners: [Corner; 5],
 ) {
-  [a, b, c, d, e] = corners
-  curves: List<Curve> = [
-    :cubic(a.vector(), b.vector(), c.vector(), d.vector()),
-    :quadratic(d.vector(), e.vector(), a.vector()),
-  ]
+  curves = two_curves(corners, corners[0])
   size = max(curves.sum(curve => curve.polygon_length()), bounds.largest_coordinate(curves))
   accuracy = each(1e4, 1.0, 1e-4, 1000.0 * precision.finest(size))
   expect 1000.0 * measure(chain.closed(curves), accuracy).error_bound() <= accuracy / 2.0
@@ -54,15 +54,11 @@ test "a place just after a standstill is solved to within rounding" {
 test "a table that's placed again and again has error bounds within the first accuracy" (
   corners: [Corner; 5],
 ) {
-  [a, b, c, d, e] = corners
-  curves: List<Curve> = [
-    :cubic(a.vector(), b.vector(), c.vector(), d.vector()),
-    :quadratic(d.vector(), e.vector(), a.vector()),
-  ]
+  curves = two_curves(corners, corners[0])
   (original, laps) = each((chain.open(curves), 1.0), (chain.closed(curves), 1000.0))
   var measured = measure(original, 0.01)
   for scale in [2.0, 2.0, 2.0, 0.01, 1000.0] {
-    measured = measured.placed(scale, e.vector())
+    measured = measured.placed(scale, corners[4].vector())
     expect laps * measured.error_bound() <= 0.75 * 0.01
   }
 }

@@ -1,15 +1,13 @@
 import bezier
-import ./shapes { Point2, Shape, Steps, plane, square, xy }
+import ./shapes { Point2, Shape, Steps, line, square, xy }
 
-fn line(length: F64) -> bezier.Ruler<Point2> {
-  plane.path(xy(0, 0), [:line_to(xy(length, 0))]).ruler(0.001)
-}
+fn line_ruler(length: F64) -> bezier.Ruler<Point2> { line(length).ruler(0.001) }
 
 test "more than a million dashes are refused, unless the caller allows them" {
-  expect line(200).dash([1e-7, 1e-7]) fails :too_many_dashes(1_000_000)
-  expect line(2_000_000).dash([1, 1]).size == 1_000_000
-  expect line(2_000_001).dash([1, 1]) fails :too_many_dashes(1_000_000)
-  expect line(2_000_001).dash([1, 1], limit: 2_000_000).size == 1_000_001
+  expect line_ruler(200).dash([1e-7, 1e-7]) fails :too_many_dashes(1_000_000)
+  expect line_ruler(2_000_000).dash([1, 1]).size == 1_000_000
+  expect line_ruler(2_000_001).dash([1, 1]) fails :too_many_dashes(1_000_000)
+  expect line_ruler(2_000_001).dash([1, 1], limit: 2_000_000).size == 1_000_001
 }
 
 test "dashes that are joined count once" {
@@ -23,13 +21,13 @@ test "dashes that are joined count once" {
 }
 
 test "a limit can be as low as 0, or as high as any size" {
-  expect line(16).dash([4, 100], 4, limit: 0).is_empty()
-  expect each(line(16), square().ruler(1e-6)).dash([1, 0], limit: 0) fails :too_many_dashes(0)
-  expect line(16).dash([1, 1], limit: Size.largest()).size == 8
+  expect line_ruler(16).dash([4, 100], 4, limit: 0).is_empty()
+  expect each(line_ruler(16), square().ruler(1e-6)).dash([1, 0], limit: 0) fails :too_many_dashes(0)
+  expect line_ruler(16).dash([1, 1], limit: Size.largest()).size == 8
 }
 
 test "a pattern's other faults come before the limit" {
-  ruler = line(200)
+  ruler = line_ruler(200)
   expect ruler.dash([1e-7, 1e-7, -1], limit: 0) fails :bad_length(_)
   expect ruler.dash([1e-7, 1e-7], F64.nan(), limit: 0) fails :bad_offset(_)
   expect ruler.dash([1e-11, 1e-11], limit: 0) fails :too_short(_)
@@ -38,7 +36,7 @@ test "a pattern's other faults come before the limit" {
 
 // Each of these has about 1e11 dashes. Laying even a million each time would run out of time.
 test "a refusal costs no more than the limit's worth of dashes" {
-  ruler = each(line(40), square().ruler(1e-6))
+  ruler = each(line_ruler(40), square().ruler(1e-6))
   pattern: List<F64> = each([1e-10, 1e-10], [0, 1e-10], [1e-11, 0, 1e-11, 0, 1e-11, 1e-10])
   for _ in 0..10_000 {
     expect ruler.dash(pattern, limit: 10) fails :too_many_dashes(10)

@@ -1,13 +1,9 @@
 import bezier { BadPattern, BadStroke, Cap, TooFine, TooManyPoints }
 import ./filling { covers_only }
-import ./shapes { Point2, arch, plane, square, world, xy, xyz }
-
-fn line_to(end: Point2) -> bezier.Ruler<Point2> {
-  plane.path(xy(0, 0), [:line_to(end)]).ruler(1e-6)
-}
+import ./shapes { arch, line, plane, spike, square, world, xy, xyz }
 
 test "a dot's square faces the way that the path is going" {
-  ruler = line_to(xy(30, 40))
+  ruler = plane.path(xy(0, 0), [:line_to(xy(30, 40))]).ruler(1e-6)
   [_, middle, _] = ruler.stroke_dashes([0, 25], 2, 0.01, :square) else panic("three squares")
   expect middle.size == 5 and covers_only([middle], [xy(15, 21.2)], [xy(15.9, 20.9)])
   expect ruler.stroke_dashes([0, 25], 2, 0.01).is_empty()
@@ -55,7 +51,7 @@ test "dashes keep their path's z, and have no polygons if the width is 0" {
 }
 
 test "a dashed stroke has the refusals of both, and the limit on points comes last" {
-  (ruler, width) = (line_to(xy(200, 0)), each(0.0, 2.0))
+  (ruler, width) = (line(200).ruler(1e-6), each(0.0, 2.0))
   expect ruler.stroke_dashes([1, 1], -1, 0.01, point_limit: 0) fails BadStroke.bad_width(_)
   expect ruler.stroke_dashes([1, 1], width, 1e-11, point_limit: 0) fails TooFine { .. }
   expect ruler.stroke_dashes([1, -1], width, 0.01, point_limit: 0) fails BadPattern.bad_length(_)
@@ -113,7 +109,7 @@ test "a dashed stroke's faults come one at a time, in order" {
 }
 
 test "the finest tolerance goes by the whole path, even if the only dash is near the origin" {
-  ruler = plane.path(xy(0, 0), [:line_to(xy(1e6, 0))]).ruler(0.001)
+  ruler = line(1e6).ruler(0.001)
   expect ruler.stroke_dashes([1, 2e6], 2, 1e-7) fails TooFine { finest, .. } and finest == 1e-6
   expect ruler.stroke_dashes([1, 2e6], 2, 1e-5)
     == [[xy(0, -1), xy(1, -1), xy(1, 1), xy(0, 1), xy(0, -1)]]
@@ -121,7 +117,7 @@ test "the finest tolerance goes by the whole path, even if the only dash is near
 
 test "a dash has a cusp's disc only if it goes past it" {
   // The cusp is at (50, 75), about 91.42 along.
-  ruler = plane.path(xy(0, 0), [:cubic_to(xy(100, 100), xy(0, 100), xy(100, 0))]).ruler(0.001)
+  ruler = spike(100).ruler(0.001)
   expect covers_only(ruler.stroke_dashes([91, 1000], 10, 0.01), [], [xy(50, 79.9)])
   expect covers_only(ruler.stroke_dashes([92, 1000], 10, 0.01), [xy(50, 79.9)], [xy(50, 80.1)])
 }

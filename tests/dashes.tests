@@ -1,11 +1,10 @@
 import bezier
 import ./model
-import ./shapes { Point2, Shape, Sides, Steps, arch, plane, square, staircase, xy }
+import ./shapes { Point2, Shape, Sides, Steps, arch, line, plane, square, staircase, xy }
 
 // Where each dash starts and ends, on a line along the x axis.
 fn dashes_on_line(length: F64, pattern: [F64], offset: F64 = 0.0) -> List<(F64, F64)> {
-  line = plane.path(xy(0, 0), [:line_to(xy(length, 0))])
-  line.ruler(1e-6).dash(pattern, offset).map(dash => (dash.start().x, dash.end().x))
+  line(length).ruler(1e-6).dash(pattern, offset).map(dash => (dash.start().x, dash.end().x))
 }
 
 fn corners(dashes: [bezier.Path<Point2>]) -> List<List<Point2>> {
@@ -54,8 +53,7 @@ test "a pattern with no gap gives its one dash at once, however often it repeats
 test "dashes that are joined don't cost time in every repeat" {
   // 100,000 dashes run together, and then there's one gap.
   pattern = List.filled_by(200_000, i => if i == 199_999 or i % 2 == 0 { 1.0 } else { 0.0 })
-  line = plane.path(xy(0, 0), [:line_to(xy(100_001.0 * 131_072.0, 0))])
-  dashes = line.ruler(1).dash(pattern)
+  dashes = line(100_001.0 * 131_072.0).ruler(1).dash(pattern)
   expect dashes.size == 131_072
   expect dashes[1].start() == xy(100_001, 0) and dashes[1].end().x.is_near(200_001.0, 1e-9)
 }

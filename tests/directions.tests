@@ -1,6 +1,6 @@
 import bezier { BadPosition, Direction, Segment }
 import ./model
-import ./shapes { Place, Point2, Shape, arch, at, plane, square, xy, xyz }
+import ./shapes { Place, Point2, Shape, arch, at, plane, spike, square, xy, xyz }
 
 fn is_toward(direction: Direction?, x: F64, y: F64) -> Bool {
   direction is some(d) and d.x.is_near(x, 1e-9) and d.y.is_near(y, 1e-9) and d.z == 0.0
@@ -27,8 +27,7 @@ test "control points that sit on an end don't lose the direction" {
 }
 
 test "a cusp has the direction in which the curve leaves it" {
-  spike = plane.path(xy(0, 0), [:cubic_to(xy(1, 1), xy(0, 1), xy(1, 0))])
-  expect is_toward(spike.direction_at(at(0, 0.5)), 0, -1)
+  expect is_toward(spike().direction_at(at(0, 0.5)), 0, -1)
 
   // This one turns back at t = 1/3, which no F64 hits exactly.
   hairpin = plane.path(xy(0, 0), [:quadratic_to(xy(0.1, 0), xy(-0.1, 0))])

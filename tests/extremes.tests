@@ -3,7 +3,7 @@ import bezier { Bounds }
 import random
 import ./model
 import ./refusals { finest_for }
-import ./shapes { Point3, at, world, xyz }
+import ./shapes { Point3, world, xyz }
 
 fn wild_point(edit rng: random.Rng, largest_power: Int) -> Point3 {
   xyz(0, 0, 0).map(_ => {

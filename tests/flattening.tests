@@ -1,7 +1,7 @@
 import bezier { Bounds }
 import ./model
 import ./refusals { offered }
-import ./shapes { Point3, Shape, arch, plane, square, world, xy, xyz }
+import ./shapes { Point3, Shape, arch, hairpin, plane, square, world, xy, xyz }
 
 test "lines flatten to their own corners" {
   expect square().flatten(1e-9) == [xy(0, 0), xy(10, 0), xy(10, 10), xy(0, 10), xy(0, 0)]
@@ -14,9 +14,7 @@ test "a curve is halved only while its control points are too far from the chord
 }
 
 test "a curve that overshoots along its own chord isn't taken for flat" {
-  // It goes out to x = 4, and comes back to 3.
-  hairpin = plane.path(xy(0, 0), [:quadratic_to(xy(6, 0), xy(3, 0))])
-  expect hairpin.flatten(0.01).any(corner => corner.x >= 3.99)
+  expect hairpin().flatten(0.01).any(corner => corner.x >= 3.99)
 }
 
 test "a loop whose chord has no length isn't taken for flat" {
@@ -83,10 +81,10 @@ test "the outline never strays from the curve" (shape: Shape, fineness: Fineness
 }
 
 test "nor does it in a hairpin, whose two sides are almost equally near" {
-  hairpin = world.path(xyz(0.9, 0.5, 0.2), [
+  narrow = world.path(xyz(0.9, 0.5, 0.2), [
     :cubic_to(xyz(1, 1, 0.3), xyz(0.9, 0.9, 0.3), xyz(1, 0.5, 0.2)),
   ])
-  expect stays_near(hairpin, 4e-4, 0)
+  expect stays_near(narrow, 4e-4, 0)
 }
 
 test "the outline stays inside the bounds, with no allowance for rounding" (shape: Shape) {

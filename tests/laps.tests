@@ -1,9 +1,9 @@
 import ./model
 import ./refusals { finest_for }
-import ./shapes { Accuracy, Place, Shape, arch, plane, world, xy, xyz }
+import ./shapes { Accuracy, Place, Shape, closed_arch, plane, world, xy, xyz }
 
 test "an arch's top is in the same place 1,000 laps on, or back" {
-  ruler = plane.closed_path(xy(0, 0), arch().segments()).ruler(each(0.001, 1e-6))
+  ruler = closed_arch().ruler(each(0.001, 1e-6))
   expect (ruler.point_at(each(100.0, 299_800.0, -299_900.0)) - xy(50, 75)).length() <= 1e-6
 }
 

@@ -1,7 +1,7 @@
 import bezier { Segment }
 import ./model
 import ./refusals { finest_for, offered }
-import ./shapes { Accuracy, Point2, Shape, arch, plane, square, world, xy, xyz }
+import ./shapes { Accuracy, Point2, Shape, arch, hairpin, plane, spike, square, world, xy, xyz }
 
 test "lines are measured exactly" {
   expect square().length(each(1e-9, F64.infinity())) == 40.0
@@ -16,12 +16,8 @@ test "an arch is as long as its formula says" {
 
 test "a cusp doesn't spoil a length" {
   accuracy = each(1e-2, 1e-6, 2e-11)
-  spike = plane.path(xy(0, 0), [:cubic_to(xy(1, 1), xy(0, 1), xy(1, 0))])
-  expect spike.length(accuracy).is_near(8.0.sqrt() - 1.0, accuracy)
-
-  // It goes out to x = 4, and comes back to 3.
-  hairpin = plane.path(xy(0, 0), [:quadratic_to(xy(6, 0), xy(3, 0))])
-  expect hairpin.length(accuracy).is_near(5.0, accuracy)
+  expect spike().length(accuracy).is_near(8.0.sqrt() - 1.0, accuracy)
+  expect hairpin().length(accuracy).is_near(5.0, accuracy)
 }
 
 test "nor does a turn that's almost a cusp" {
@@ -37,10 +33,9 @@ test "nor does a turn that's almost a cusp" {
 }
 
 test "a curve so small that its squares underflow is still measured" {
-  size = 10.0.powi(-each(110..170))
-  spike: Segment<Point2> = :cubic_to(xy(size, size), xy(0, size), xy(size, 0))
-  expect plane.path(xy(0, 0), [spike]).length(1e-100).is_near(0.0, 1e-100)
-  expect plane.path(xy(0, 0), [spike, :line_to(xy(1, 0))]).length(1e-12) == 1.0
+  tiny = spike(10.0.powi(-each(110..170)))
+  expect tiny.length(1e-100).is_near(0.0, 1e-100)
+  expect plane.path(xy(0, 0), tiny.segments() + [:line_to(xy(1, 0))]).length(1e-12) == 1.0
 }
 
 test "rounding doesn't build up over many segments" {

@@ -1,4 +1,4 @@
-import ./shapes { arch, at, plane, world, xy, xyz }
+import ./shapes { arch, at, line, plane, world, xy, xyz }
 
 fn message<T, E: Shown>(call: fn() -> T fails E) -> Text {
   _ = call() catch failure { return "{failure}" }
@@ -35,7 +35,7 @@ test "so do a backward section and a pattern that can't be laid" {
   expect message(() => arch().section(at(0, 0.75), at(0, 0.25)))
     == "a section of an open path can't end before it starts"
 
-  ruler = plane.path(xy(0, 0), [:line_to(xy(1, 0))]).ruler(0.001)
+  ruler = line(1).ruler(0.001)
   expect message(() => ruler.dash([1, 1], F64.nan()))
     == "a dash pattern can't have an offset of NaN"
   expect message(() => ruler.dash([0, 0]))

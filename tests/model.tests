@@ -1,7 +1,7 @@
 // Slow, plain geometry from the textbook definitions. It only asks the package for a path's
 // control points.
 import bezier
-import ./shapes { Point3, xyz }
+import ./shapes { Point3 }
 
 // The control points of each segment.
 pub fn curves(path: bezier.Path<Point3>) -> List<List<Point3>> {

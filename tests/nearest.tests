@@ -1,7 +1,7 @@
 import bezier { BadCoordinate, Nearest }
 import ./model
 import ./refusals { finest_for, offered }
-import ./shapes { Accuracy, GridPoint, Place, Shape, arch, at, plane, square, xy }
+import ./shapes { Accuracy, GridPoint, Place, Shape, arch, at, plane, spike, square, xy }
 
 test "the nearest point on a line is exact, whatever the accuracy" {
   accuracy = each(1e-9, 100.0, F64.infinity())
@@ -28,8 +28,7 @@ test "a coarse accuracy still gives the foot of the perpendicular" {
 }
 
 test "the tip of a cusp can be the nearest point" {
-  spike = plane.path(xy(0, 0), [:cubic_to(xy(1, 1), xy(0, 1), xy(1, 0))])
-  expect spike.nearest(xy(0.5, 2), 1e-11).distance.is_near(1.25, 1e-11)
+  expect spike().nearest(xy(0.5, 2), 1e-11).distance.is_near(1.25, 1e-11)
 }
 
 test "the search ends at the center of an arc, where every point is about as near" {

@@ -1,9 +1,7 @@
 // However close two distances are, the longer one never gives an earlier position.
 import bezier { Position }
 import ./model
-import ./shapes { Accuracy, GridPoint, Place, Point2, Shape, arch, at, plane, xy }
-
-fn closed_arch() -> bezier.Path<Point2> { plane.closed_path(xy(0, 0), arch().segments()) }
+import ./shapes { Accuracy, GridPoint, Place, Point2, Shape, arch, at, closed_arch, xy }
 
 fn trimmed(path: bezier.Path<Point2>, from: F64, to: F64) -> bezier.Path<Point2> {
   ruler = path.ruler(0.001)

@@ -1,7 +1,7 @@
 import bezier { BadCoordinate, BadScale, Bounds, Direction }
 import ./model
 import ./refusals { refused_coordinate }
-import ./shapes { GridPoint, Place, Shape, arch, at, plane, square, world, xy, xyz }
+import ./shapes { GridPoint, Place, Shape, arch, at, line, plane, square, world, xy, xyz }
 
 test "a placed arch is scaled and then moved, and the original stays" {
   original = arch()
@@ -31,16 +31,14 @@ test "a path is placed on all three axes" {
 }
 
 test "a placed path's stroke has its width in the new units" {
-  line = plane.path(xy(0, 0), [:line_to(xy(10, 0))])
-  [polygon] = line.placed(3, xy(0, 5)).stroke(2, 0.01) else panic("there's one polygon")
+  [polygon] = line(10).placed(3, xy(0, 5)).stroke(2, 0.01) else panic("there's one polygon")
   expect polygon.size == 5
   expect [xy(0, 4), xy(30, 4), xy(30, 6), xy(0, 6)].all(corner => polygon.has(corner))
 }
 
 test "a bad scale is refused, before a bad offset" {
-  line = plane.path(xy(0, 0), [:line_to(xy(10, 0))])
   scale = each(0.0, -0.0, -1.0, F64.infinity(), F64.nan())
-  _ = line.placed(scale, xy(each(0.0, F64.nan()), 0)) catch BadScale(refusal) {
+  _ = line(10).placed(scale, xy(each(0.0, F64.nan()), 0)) catch BadScale(refusal) {
     expect refusal.value.bits() == scale.bits()
     return
   }
@@ -49,11 +47,10 @@ test "a bad scale is refused, before a bad offset" {
 }
 
 test "an offset or a placed point is refused as a new path's would be" {
-  line = plane.path(xy(0, 0), [:line_to(xy(10, 0))])
-  expect line.placed(1, xy(F64.nan(), 0)) fails BadCoordinate { .. }
-  expect refused_coordinate(() => line.placed(1e100, xy(0, 0))) == 1e101
-  expect line.placed(F64.max_value(), xy(0, 0)) fails BadCoordinate { .. }
-  expect line.placed(1, xy(0, -1e100)).end() == xy(10, -1e100)
+  expect line(10).placed(1, xy(F64.nan(), 0)) fails BadCoordinate { .. }
+  expect refused_coordinate(() => line(10).placed(1e100, xy(0, 0))) == 1e101
+  expect line(10).placed(F64.max_value(), xy(0, 0)) fails BadCoordinate { .. }
+  expect line(10).placed(1, xy(0, -1e100)).end() == xy(10, -1e100)
 
   // Only the offset is too large here, and then only a control point.
   expect refused_coordinate(() => plane.path(xy(-1e100, 0), []).placed(1, xy(2e100, 0))) == 2e100

@@ -1,8 +1,8 @@
 import bezier { BadCoordinate, BadScale, Direction, Segment, TooFine }
 import ./model
 import ./shapes {
-  Accuracy, Drawing, GridPoint, Place, Point2, Shape, Sides, arch, at, plane, square, staircase, xy,
-  xyz,
+  Accuracy, Drawing, GridPoint, Place, Point2, Shape, Sides, arch, at, hairpin, line, plane, square,
+  staircase, xy, xyz,
 }
 
 test "a placed ruler works in the new units, and the original stays" {
@@ -26,7 +26,7 @@ test "travel goes on round a placed square" {
 }
 
 test "a ruler refuses a bad scale first, and then a bad coordinate" {
-  ruler = plane.path(xy(0, 0), [:line_to(xy(10, 0))]).ruler(0.001)
+  ruler = line(10).ruler(0.001)
   scale = each(0.0, -1.0, F64.infinity(), F64.nan())
   expect ruler.placed(scale, xy(each(0.0, F64.nan()), 0)) fails BadScale { .. }
   expect ruler.placed(1, xy(F64.nan(), 0)) fails BadCoordinate { .. }
@@ -34,20 +34,15 @@ test "a ruler refuses a bad scale first, and then a bad coordinate" {
 }
 
 test "a ruler isn't placed where its accuracy is too fine" {
-  line = plane.path(xy(0, 0), [:line_to(xy(0, 8))])
+  upright = plane.path(xy(0, 0), [:line_to(xy(0, 8))])
   (scale, offset) = each((1.0, xy(1e12, 0)), (1e12 / 8.0, xy(0, 0)))
-  expect line.ruler(1).placed(scale, offset).length() == 8.0 * scale
-  _ = line.ruler(0.99).placed(scale, offset) catch TooFine(refusal) {
+  expect upright.ruler(1).placed(scale, offset).length() == 8.0 * scale
+  _ = upright.ruler(0.99).placed(scale, offset) catch TooFine(refusal) {
     expect refusal == TooFine { requested: 0.99, finest: 1 }
     return
   }
 
   panic("it's refused")
-}
-
-// It goes out to x = 4, and comes back to 3, so it's 5 units long.
-fn hairpin(unit: F64) -> bezier.Path<Point2> {
-  plane.path(xy(0, 0), [:quadratic_to(xy(6.0 * unit, 0), xy(3.0 * unit, 0))])
 }
 
 test "an enlarged ruler keeps its accuracy where its old length times the scale wouldn't" {

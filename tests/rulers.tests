@@ -1,7 +1,7 @@
 import bezier { BadDistance, BadPosition, Direction }
 import ./model
 import ./refusals { offered }
-import ./shapes { Accuracy, Place, Shape, arch, at, plane, square, xy }
+import ./shapes { Accuracy, Place, Point2, Shape, arch, at, hairpin, line, plane, square, xy }
 
 test "a ruler finds places by distance, and distances by place" {
   ruler = square().ruler(1e-6)
@@ -28,9 +28,9 @@ test "a ruler refuses what it can't place" {
 }
 
 test "samples include both ends of an open path, and a closed one's start only once" {
-  line = plane.path(xy(0, 0), [:line_to(xy(8, 0))]).ruler(1e-6)
-  expect line.sample(0).is_empty() and line.sample(1) == [xy(0, 0)]
-  expect line.sample(3) == [xy(0, 0), xy(4, 0), xy(8, 0)]
+  ruler = line(8).ruler(1e-6)
+  expect ruler.sample(0).is_empty() and ruler.sample(1) == [xy(0, 0)]
+  expect ruler.sample(3) == [xy(0, 0), xy(4, 0), xy(8, 0)]
   expect square().ruler(1e-6).sample(4) == [xy(0, 0), xy(10, 0), xy(10, 10), xy(0, 10)]
 }
 
@@ -40,24 +40,25 @@ test "a path of no length has its one point everywhere" {
   expect dot.direction_at(5) is none
 }
 
+// It's straight, and sets off with no speed and no acceleration.
+fn from_rest() -> bezier.Path<Point2> {
+  plane.path(xy(0, 0), [:cubic_to(xy(0, 0), xy(0, 0), xy(1000, 0))])
+}
+
 test "samples are even on a curve that speeds up from a standstill" {
-  line = plane.path(xy(0, 0), [:cubic_to(xy(0, 0), xy(0, 0), xy(1000, 0))])
-  for i, point in line.ruler(1e-9).sample(1001) { expect point.x.is_near(F64(i), 1e-9) }
+  for i, point in from_rest().ruler(1e-9).sample(1001) { expect point.x.is_near(F64(i), 1e-9) }
 }
 
 // Newton's method stalls here, so this is up to the bisections after it.
 test "a place just after a standstill is found to within rounding, whatever the accuracy" {
-  line = plane.path(xy(0, 0), [:cubic_to(xy(0, 0), xy(0, 0), xy(1000, 0))])
   distance = 10.0.powi(-each(0..20))
   expected = if distance <= 1e-14 * 1000.0 { 0.0 } else { distance }
-  expect line.ruler(each(1000.0, 1.0)).point_at(distance).x.is_near(expected, 1e-12)
+  expect from_rest().ruler(each(1000.0, 1.0)).point_at(distance).x.is_near(expected, 1e-12)
 }
 
 test "samples are even through a cusp" {
-  // It goes out to x = 4, and comes back to 3.
-  hairpin = plane.path(xy(0, 0), [:quadratic_to(xy(6, 0), xy(3, 0))])
   accuracy = each(0.1, 1e-5, 1e-11)
-  for i, point in hairpin.ruler(accuracy).sample(501) {
+  for i, point in hairpin().ruler(accuracy).sample(501) {
     expect point.x.is_near(4.0 - (4.0 - F64(i) / 100.0).abs(), accuracy)
   }
 }

@@ -21,6 +21,22 @@ pub fn arch() -> bezier.Path<Point2> {
   plane.path(xy(0, 0), [:cubic_to(xy(0, 100), xy(100, 100), xy(100, 0))])
 }
 
+// With the line back along its base, it's 300 long.
+pub fn closed_arch() -> bezier.Path<Point2> { plane.closed_path(xy(0, 0), arch().segments()) }
+
+// It runs along the x axis from the origin.
+pub fn line(length: F64) -> bezier.Path<Point2> { plane.path(xy(0, 0), [:line_to(xy(length, 0))]) }
+
+// It goes out along the x axis to 4 units, and comes back to 3, so it's 5 units long.
+pub fn hairpin(unit: F64 = 1.0) -> bezier.Path<Point2> {
+  plane.path(xy(0, 0), [:quadratic_to(xy(6.0 * unit, 0), xy(3.0 * unit, 0))])
+}
+
+// It has a cusp at t = 0.5, which is at (0.5, 0.75) units. It's √8 - 1 units long.
+pub fn spike(unit: F64 = 1.0) -> bezier.Path<Point2> {
+  plane.path(xy(0, 0), [:cubic_to(xy(unit, unit), xy(0, unit), xy(unit, 0))])
+}
+
 // Its sides are 10 long.
 pub fn square() -> bezier.Path<Point2> {
   plane.closed_path(xy(0, 0), [:line_to(xy(10, 0)), :line_to(xy(10, 10)), :line_to(xy(0, 10))])

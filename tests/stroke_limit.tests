@@ -1,6 +1,6 @@
 import bezier { Cap, Join, TooManyPoints }
 import ./filling { point_count }
-import ./shapes { Shape, arch, plane, xy }
+import ./shapes { Shape, arch, line, plane, xy }
 
 test "a limit gives every point if they fit, and refuses if they don't" (
   shape: Shape,
@@ -37,14 +37,14 @@ test "a limit gives every point if they fit, and refuses if they don't" (
 
 test "more than ten million points are refused" {
   set_time_limit(120s)
-  ruler = plane.path(xy(0, 0), [:line_to(xy(1e6, 0))]).ruler(0.001)
+  ruler = line(1e6).ruler(0.001)
   expect ruler.stroke_dashes([1, 1], 100, 0.01, :round) fails TooManyPoints { limit: 10_000_000 }
 }
 
 // Each of these has tens of thousands of points or more. Making them each time would run out of
 // time.
 test "a refusal costs no more than the limit's worth of points" {
-  path = each(arch(), plane.path(xy(0, 0), []), plane.path(xy(0, 0), [:line_to(xy(1, 0))]))
+  path = each(arch(), plane.path(xy(0, 0), []), line(1))
   for _ in 0..5_000 {
     expect path.stroke(1, 1e-9, :round, point_limit: 10) fails TooManyPoints { limit: 10 }
   }

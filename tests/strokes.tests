@@ -1,22 +1,20 @@
 import bezier { BadStroke, Cap, Join, Segment, TooFine, TooManyPoints }
 import ./filling { covers_only, is_plain, point_count }
-import ./shapes { Point2, arch, at, plane, square, world, xy, xyz }
+import ./shapes { Point2, arch, at, line, plane, spike, square, world, xy, xyz }
 
 fn lines(points: [Point2], is_closed: Bool = false) -> bezier.Path<Point2> {
   segments = points[1..].map(point => Segment<Point2>.line_to(point))
   if is_closed { plane.closed_path(points[0], segments) } else { plane.path(points[0], segments) }
 }
 
-fn line() -> bezier.Path<Point2> { lines([xy(0, 0), xy(10, 0)]) }
-
 test "a line's stroke is a rectangle, and caps go on past its ends" {
-  expect line().stroke(2, 0.01) == [[xy(0, -1), xy(10, -1), xy(10, 1), xy(0, 1), xy(0, -1)]]
+  expect line(10).stroke(2, 0.01) == [[xy(0, -1), xy(10, -1), xy(10, 1), xy(0, 1), xy(0, -1)]]
   expect covers_only(
-    line().stroke(2, 0.01, :square),
+    line(10).stroke(2, 0.01, :square),
     [xy(10.9, 0.9), xy(-0.9, -0.9)],
     [xy(11.1, 0)],
   )
-  expect covers_only(line().stroke(2, 0.01, :round), [xy(10.6, 0.6)], [xy(10.8, 0.8)])
+  expect covers_only(line(10).stroke(2, 0.01, :round), [xy(10.6, 0.6)], [xy(10.8, 0.8)])
 }
 
 test "a join fills the outside of a joint, and skips a segment of no length" {
@@ -97,8 +95,7 @@ test "a gentle closed path gives an outer edge and an inner one" {
 }
 
 test "a cusp has a disc, whatever the join, but a joint doesn't" {
-  cusp = plane.path(xy(0, 0), [:cubic_to(xy(100, 100), xy(0, 100), xy(100, 0))])
-  polygons = cusp.stroke(20, 0.01, join: each(Join.all))
+  polygons = spike(100).stroke(20, 0.01, join: each(Join.all))
   expect covers_only(polygons, [xy(50, 84.9), xy(57, 82)], [xy(50, 85.1)])
 
   there_and_back = lines([xy(0, 0), xy(10, 0), xy(0, 0)])
@@ -138,11 +135,12 @@ test "a width of 0 gives no polygons" {
 }
 
 test "a stroke's faults are refused, and the limit comes last" {
-  expect line().stroke(-1, 0.01, point_limit: 0) fails BadStroke.bad_width(_)
-  expect line().stroke(2, 0.01, miter_limit: 0.9, point_limit: 0) fails BadStroke.bad_miter_limit(_)
-  expect line().stroke(2, 1e-9, point_limit: 0) fails TooFine { finest, .. } and finest == 2e-9
-  expect point_count(line().stroke(2, 0.01, point_limit: 5)) == 5
-  expect line().stroke(2, 0.01, point_limit: 4) fails TooManyPoints { limit: 4 }
+  path = line(10)
+  expect path.stroke(-1, 0.01, point_limit: 0) fails BadStroke.bad_width(_)
+  expect path.stroke(2, 0.01, miter_limit: 0.9, point_limit: 0) fails BadStroke.bad_miter_limit(_)
+  expect path.stroke(2, 1e-9, point_limit: 0) fails TooFine { finest, .. } and finest == 2e-9
+  expect point_count(path.stroke(2, 0.01, point_limit: 5)) == 5
+  expect path.stroke(2, 0.01, point_limit: 4) fails TooManyPoints { limit: 4 }
 }
 
 test "a stroke keeps its path's z, which has to be level" {
@@ -150,12 +148,12 @@ test "a stroke keeps its path's z, which has to be level" {
     .stroke(2, 0.01, point_limit: 0) fails BadStroke.not_level
 
   polygons = world.path(xyz(0, 0, 7), [:line_to(xyz(10, 0, 7))]).stroke(2, 0.01)
-  expect polygons == [line().stroke(2, 0.01)[0].map(corner => xyz(corner.x, corner.y, 7))]
+  expect polygons == [line(10).stroke(2, 0.01)[0].map(corner => xyz(corner.x, corner.y, 7))]
 }
 
 test "a short segment isn't taken for one of no length" {
   length = each(1e-9, 1e-20, 1e-200)
-  path = lines([xy(0, 0), xy(length, 0)])
+  path = line(length)
   expect covers_only(path.stroke(2, 0.01), [xy(length / 2.0, 0.9)], [xy(2.0 * length, 0)])
 
   slanted = lines([xy(0, 0), xy(3.0 * length, 4.0 * length)])
@@ -163,8 +161,7 @@ test "a short segment isn't taken for one of no length" {
 }
 
 test "a stroke keeps its shape with any tolerance, or with the least width" {
-  cusp =
-    plane.path(xy(0, 0), [:cubic_to(xy(100, 100), xy(0, 100), xy(100, 0)), :line_to(xy(100, 50))])
+  cusp = plane.path(xy(0, 0), spike(100).segments() + [:line_to(xy(100, 50))])
   polygons = cusp.stroke(20, each(1e300, F64.infinity()), :round, :round)
   expect covers_only(polygons, [xy(0, -5), xy(50, 80), xy(100, 55)], [xy(50, 86)])
   expect cusp.stroke(each(5e-324, 1e-323, 1e-300), 0.1, each(Cap.all), each(Join.all))
