@@ -1,6 +1,6 @@
 import bezier { Direction, Segment }
 import ./model
-import ./shapes { Point2, Point3, at, plane, world, xy, xyz }
+import ./shapes { Point2, Point3, at, map_points, plane, world, xy, xyz }
 
 const down = Direction { x: 0, y: -1, z: 0 }
 
@@ -85,13 +85,7 @@ test "closing moves the points at the very end, or else adds a line" (
   var segments: List<Segment<Point3>> = [:quadratic_to(far, far * 0.5)]
   ending: Segment<Spot> =
     each(:line_to(:last), :quadratic_to(spot, :last), :cubic_to(:last, spot, :last))
-  for step in route + [ending] {
-    segments.push(match step {
-      :line_to(a) => :line_to(places[Int(a)])
-      :quadratic_to(a, b) => :quadratic_to(places[Int(a)], places[Int(b)])
-      :cubic_to(a, b, c) => :cubic_to(places[Int(a)], places[Int(b)], places[Int(c)])
-    })
-  }
+  segments.append(map_points(route + [ending], each => places[Int(each)]))
 
   drawn = model.curves(world.path(start, segments))
   closed = model.curves(world.closed_path(start, segments))

@@ -1,5 +1,5 @@
 import bezier
-import ./shapes { Point2, Shape, Steps, line, square, xy }
+import ./shapes { Pattern, Point2, Shape, line, square, xy }
 
 fn line_ruler(length: F64) -> bezier.Ruler<Point2> { line(length).ruler(0.001) }
 
@@ -42,8 +42,6 @@ test "a refusal costs no more than the limit's worth of dashes" {
     expect ruler.dash(pattern, limit: 10) fails :too_many_dashes(10)
   }
 }
-
-type Pattern = List<Steps> where 1 <= it.size <= 5
 
 test "a limit gives every dash if they fit, and refuses if they don't" (
   shape: Shape,

@@ -1,6 +1,6 @@
 import bezier
 import ./model
-import ./shapes { Point2, Shape, Sides, Steps, arch, line, plane, square, staircase, xy }
+import ./shapes { Pattern, Point2, Shape, Sides, Steps, arch, line, plane, square, staircase, xy }
 
 // Where each dash starts and ends, on a line along the x axis.
 fn dashes_on_line(length: F64, pattern: [F64], offset: F64 = 0.0) -> List<(F64, F64)> {
@@ -137,8 +137,6 @@ test "far from the origin, a pattern that's lost in the coordinates' rounding is
   expect ruler.dash([0.4, 0.4]) fails :too_short(_)
   expect ruler.dash([2, 2]).size == 4
 }
-
-type Pattern = List<Steps> where 1 <= it.size <= 5
 
 // Walks a path that's this many steps long, one step at a time, and lists each run of ink as its
 // first step and its size. A dot is a run of size 0.

@@ -1,8 +1,8 @@
 // Placing with point types that hold less than an F64 does.
-import bezier { BadCoordinate, BadScale, Segment, Space, TooFine }
+import bezier { BadCoordinate, BadScale, Space, TooFine }
 import vectors { Axis, Vec2, Vec3, vec2, vec3 }
 import ./refusals { refused_coordinate }
-import ./shapes { GridPoint, Point3, Shape, arch, xy }
+import ./shapes { GridPoint, Point3, Shape, arch, map_points, xy }
 
 type Single = Vec2<F32>
 
@@ -60,13 +60,7 @@ const singles_3d =
   Space<Single3>.new_3d(coordinate(_, 0), coordinate(_, 1), coordinate(_, 2), single_3d)
 
 fn new_path(original: bezier.Path<Point3>) -> bezier.Path<Single3> fails BadCoordinate {
-  segments: List<Segment<Single3>> = original.segments().map(segment => match segment {
-    :line_to(a) => :line_to(narrowed(a))
-    :quadratic_to(a, b) => :quadratic_to(narrowed(a), narrowed(b))
-    :cubic_to(a, b, c) => :cubic_to(narrowed(a), narrowed(b), narrowed(c))
-  })
-
-  singles_3d.path(narrowed(original.start()), segments)
+  singles_3d.path(narrowed(original.start()), map_points(original.segments(), narrowed))
 }
 
 // The largest F32 is about 3.4e38, so at these scales only some of the grid fits.

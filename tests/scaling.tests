@@ -1,17 +1,11 @@
 // The proofs stop at sizes of about 1e-20 and 1e20. Scaling by a power of two doesn't round, so a
 // path of any other size should get exactly the answers that the proofs are about, scaled.
-import bezier { Bounds, Segment }
+import bezier { Bounds }
 import ./model
-import ./shapes { Frame, Place, Point3, Shape, world }
+import ./shapes { Frame, Place, Point3, Shape, map_points, world }
 
 fn scaled(path: bezier.Path<Point3>, factor: F64) -> bezier.Path<Point3> {
-  segments: List<Segment<Point3>> = path.segments().map(segment => match segment {
-    :line_to(a) => :line_to(a * factor)
-    :quadratic_to(a, b) => :quadratic_to(a * factor, b * factor)
-    :cubic_to(a, b, c) => :cubic_to(a * factor, b * factor, c * factor)
-  })
-
-  world.path(path.start() * factor, segments)
+  world.path(path.start() * factor, map_points(path.segments(), point => point * factor))
 }
 
 fn ordinary(shape: Shape) -> bezier.Path<Point3> {

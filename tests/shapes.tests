@@ -16,6 +16,18 @@ fn coordinate(point: Point3, axis: vectors.Axis) -> F64 { point.component(axis) 
 pub const plane = Space<Point2>.new_2d(x_2d, y_2d, xy)
 pub const world = Space<Point3>.new_3d(coordinate(_, 0), coordinate(_, 1), coordinate(_, 2), xyz)
 
+// The same kinds of segments, with a function applied to each point.
+pub fn map_points<From: Owned, To: Owned>(
+  segments: [Segment<From>],
+  f: fn(From) -> To,
+) -> List<Segment<To>> {
+  segments.map(segment => match segment {
+    :line_to(a) => :line_to(f(a))
+    :quadratic_to(a, b) => :quadratic_to(f(a), f(b))
+    :cubic_to(a, b, c) => :cubic_to(f(a), f(b), f(c))
+  })
+}
+
 // Its top is at (50, 75), and its length is exactly 200.
 pub fn arch() -> bezier.Path<Point2> {
   plane.path(xy(0, 0), [:cubic_to(xy(0, 100), xy(100, 100), xy(100, 0))])
@@ -65,16 +77,7 @@ pub fn Shape.in_frame(self, point: GridPoint) -> Point3 {
 }
 
 pub fn Shape.path(self) -> bezier.Path<Point3> {
-  var segments = List<Segment<Point3>>()
-  for segment in @segments {
-    segments.push(match segment {
-      :line_to(a) => :line_to(@in_frame(a))
-      :quadratic_to(a, b) => :quadratic_to(@in_frame(a), @in_frame(b))
-      :cubic_to(a, b, c) => :cubic_to(@in_frame(a), @in_frame(b), @in_frame(c))
-    })
-  }
-
-  start = @in_frame(@start)
+  (start, segments) = (@in_frame(@start), map_points(@segments, point => @in_frame(point)))
   if @is_closed { world.closed_path(start, segments) } else { world.path(start, segments) }
 }
 
@@ -96,6 +99,9 @@ pub table Accuracy | units: F64 {
 }
 
 pub type Steps = Int where 0 <= it <= 4
+
+// A generated dash pattern, in steps of a size that the test chooses.
+pub type Pattern = List<Steps> where 1 <= it.size <= 5
 
 // One side of a staircase, which is a whole number of steps long, however it's drawn.
 pub type Drawing = line | quadratic | cubic_from_rest

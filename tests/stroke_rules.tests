@@ -1,15 +1,15 @@
 // Tries the rules that must hold of every stroke, against the model in true_stroke.tests.
-import bezier { Cap, Join, Segment }
+import bezier { Cap, Join }
 import math { tau }
 import random { Rng }
 import ./filling { area, winding }
-import ./shapes { Frame, Point2, Point3, Shape, Steps, world, xy, xyz }
+import ./shapes { Frame, Pattern, Point2, Point3, Shape, map_points, world, xy, xyz }
 import ./true_stroke { Style, TrueStroke, distance_to_edge, turned }
 
 // A stroke's polygons, which are in a frame, beside the true stroke, which is on the frame's grid.
-pub data Trial { polygons: List<List<Point2>>, frame: Frame, truth: TrueStroke, tolerance: F64 }
+data Trial { polygons: List<List<Point2>>, frame: Frame, truth: TrueStroke, tolerance: F64 }
 
-pub fn flat(polygons: [List<Point3>]) -> List<List<Point2>> {
+fn flat(polygons: [List<Point3>]) -> List<List<Point2>> {
   polygons.map(polygon => polygon.map(corner => corner.xy()))
 }
 
@@ -41,7 +41,7 @@ fn Trial.some_edge_points(self, edit rng: Rng) -> List<Point2> {
   points
 }
 
-pub fn Trial.check_tolerance(self, edit rng: Rng) {
+fn Trial.check_tolerance(self, edit rng: Rng) {
   for point in @truth.some_points(edit rng).map(each => @in_frame(each)) {
     expect winding(@polygons, point) > 0 or @is_near_edge(point, @tolerance * @frame.unit)
   }
@@ -73,23 +73,23 @@ fn Trial.check_for_cracks(self, radius: F64, edit rng: Rng) {
 }
 
 // These are in units of a shape's grid.
-pub table Width | units: F64 {
-  hair          | 0.004
-  thin          | 0.3
-  wide          | 3.0
-  vast          | 40.0
+table Width | units: F64 {
+  hair      | 0.004
+  thin      | 0.3
+  wide      | 3.0
+  vast      | 40.0
 }
 
-pub table Tolerance | units: F64 {
-  coarse            | 0.7
-  fair              | 0.03
-  fine              | 0.001
+table Tolerance | units: F64 {
+  coarse        | 0.7
+  fair          | 0.03
+  fine          | 0.001
 }
 
-pub data Settings { width: Width, tolerance: Tolerance, cap: Cap, join: Join, is_limit_low: Bool }
+data Settings { width: Width, tolerance: Tolerance, cap: Cap, join: Join, is_limit_low: Bool }
 
 // No corner on the grid ties with either miter limit.
-pub fn Settings.style(self, frame: Frame) -> Style {
+fn Settings.style(self, frame: Frame) -> Style {
   width = min(@width.units, 0.99e100 / frame.unit)
   Style { width, cap: @cap, join: @join, miter_limit: if @is_limit_low { 1.37 } else { 47.3 } }
 }
@@ -129,13 +129,8 @@ type Digits = Int where 1 <= it <= 7
 fn nudged(shape: Shape, digits: Digits, seed: u64) -> bezier.Path<Point3> {
   var rng = random.new(seed)
   path = Shape { ..shape, is_3d: false, is_closed: false, frame: :whole }.path()
-  segments: List<Segment<Point3>> = path.segments().map(segment => {
-    by = List.filled_by(3, _ => xyz(rng.float() - 0.5, rng.float() - 0.5, 0) * 0.1.powi(digits))
-    match segment {
-      :line_to(a) => :line_to(a + by[0])
-      :quadratic_to(a, b) => :quadratic_to(a + by[0], b + by[1])
-      :cubic_to(a, b, c) => :cubic_to(a + by[0], b + by[1], c + by[2])
-    }
+  segments = map_points(path.segments(), point => {
+    point + xyz(rng.float() - 0.5, rng.float() - 0.5, 0) * 0.1.powi(digits)
   })
 
   if shape.is_closed {
@@ -160,8 +155,6 @@ test "so does the stroke of a path that only just misses its cusps" (
 fn with_area(polygons: [List<Point3>]) -> List<List<Point2>> {
   flat(polygons).filter(polygon => area([polygon]).abs() > 1e-12)
 }
-
-type Pattern = List<Steps> where 1 <= it.size <= 4
 
 test "so does each dash's stroke, and they come in order" (
   shape: Shape,
