@@ -49,7 +49,7 @@ test "samples are even on a curve that speeds up from a standstill" {
   for i, point in from_rest().ruler(1e-9).sample(1001) { expect point.x.is_near(F64(i), 1e-9) }
 }
 
-// Newton's method stalls here, so this is up to the bisections after it.
+// The length grows as t³ here, so a guess that takes the speed as steady is at its worst.
 test "a place just after a standstill is found to within rounding, whatever the accuracy" {
   distance = 10.0.powi(-each(0..20))
   expected = if distance <= 1e-14 * 1000.0 { 0.0 } else { distance }

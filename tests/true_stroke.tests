@@ -1,4 +1,5 @@
-// The true stroke, slowly and plainly, from the ticket's words. It's for paths of about size 1.
+// The true stroke, slowly and plainly, as README.md defines it under "Strokes". It's for paths of
+// about size 1.
 import bezier { Cap, Join }
 import math { pi, tau }
 import random { Rng }
