@@ -1,9 +1,13 @@
 # bezier
-Places, splits, bounds, measures, dashes, flattens and strokes paths of lines and quadratic and cubic
-Bézier curves, in 2D or 3D, over your own point type.
+This package does the geometry of paths that are made of lines and quadratic and cubic Bézier curves,
+in 2D or 3D, using your own point type. Its main job is to flatten a path into a polyline, called its
+*outline*, that stays within a tolerance of the true curve, as a font renderer needs. It can also
+travel along a path at a steady speed, as a camera rig needs, and split, bound, dash, stroke, scale and
+move one.
 
+## How to use it
 Add it with `stet add DIR scope/bezier`, where DIR is this folder. Then describe your points with a
-`Space`, and ask it for a path.
+`Space`, and ask it for a path. This is a whole program, and its comments show what it prints.
 
 ```stet
 import scope/bezier { Space }
@@ -45,6 +49,27 @@ fn main() {
 demo/main.stet draws most of the operations. Build it with `stet build demo/main.stet -o tmp/demo`,
 and run `tmp/demo > tmp/demo.svg`.
 
+## What's proved and what's only tested
+**These are proved:**
+- Apart from rounding, an outline is within your tolerance of the true curve, and leaves none of it out.
+- Bounds contain the curve, and touch it on every side.
+- The halves of a split, and any section, trace the original curve. No path has a gap in it.
+- A placed path is the original, scaled and moved.
+- Flattening, dashing and stroking never give more points or dashes than your limit.
+
+The proofs about a curve's shape cover coordinates up to 1e20, and allow for rounding of up to 5e-12
+of the largest one. All of the proofs are about calls that return, so they don't rule out a panic.
+
+**These are only tested,** mostly against slow models on generated paths:
+- Lengths, distances, samples and nearest points are as accurate as you asked, and directions are right.
+- Dashes lie where your pattern puts them.
+- A stroke has the right shape, with no cracks, and stroking doesn't crash.
+- Dashing and stroking only refuse for a limit when the answer wouldn't fit.
+- The calls are as quick as this page says.
+
+[The proofs in detail](#the-proofs-in-detail) gives each bound and exception, and
+[The tests in detail](#the-tests-in-detail) says what's tried.
+
 ## The calls
 A path is one unbroken line, so a glyph is a list of paths. A `Position { segment, t }` is a place on
 one, with t from 0 to 1. bezier.stet describes each call in full.
@@ -57,7 +82,7 @@ one, with t from 0 to 1. bezier.stet describes each call in full.
 | `path.split(position)`, `section(start, end)` | Its two halves, or the part between two positions |
 | `path.placed(scale, offset)` | A copy that's scaled and then moved |
 | `path.bounds()` | The smallest box around the curve itself |
-| `path.flatten(tolerance, point_limit)` | The corners of a polyline |
+| `path.flatten(tolerance, point_limit)` | The corners of its outline |
 | `path.stroke(width, tolerance, cap, join, miter_limit, point_limit)` | Polygons that fill its stroke |
 | `path.nearest(target, accuracy)` | The nearest point, with its position and distance |
 | `path.length(accuracy)` | Its length |
@@ -109,9 +134,26 @@ curve gives one plain polygon, or if it's closed, an outer one and a clockwise i
 - `BadStroke` is for a width that isn't from 0 to 1e100, a miter limit that isn't at least 1, or a path
   whose points don't all have the same z. The polygons keep that z.
 - `TooFine` is for a tolerance that's too fine for `flatten`, or that's under 1e-9 of the width.
-- `TooManyPoints` is for more points in all than `point_limit`, which is 10,000,000 unless you give
-  another. It comes after any other failure, including dashing's `BadPattern`, and costs no more than
-  making that many points and the dashes would.
+- `TooManyPoints` is described under [Limits](#limits).
+
+## Limits
+A fine tolerance or a short dash pattern can ask for more than memory holds. So these calls refuse an
+answer that's over a limit, which you can change.
+
+| Call | What it counts | Parameter | Default | Failure |
+|-|-|-|-|-|
+| `flatten` | Points, including a closed path's repeated first one | `point_limit` | 10,000,000 | `TooManyPoints` |
+| `stroke`, `stroke_dashes` | Points in all of the polygons | `point_limit` | 10,000,000 | `TooManyPoints` |
+| `dash`, `stroke_dashes` | Dashes, where those that are joined count once | `limit`, `dash_limit` | 1,000,000 | `:too_many_dashes(limit)`, a case of `BadPattern` |
+
+- Any other fault is reported before a limit is, and the limit on dashes comes before the one on points.
+- Flattening takes one look at each segment, to check the tolerance. After that, a refusal costs no more
+  than making the limit's worth of points.
+- Refusing a stroke costs no more than making the limit's worth of points and its dashes would.
+- The time that dashing takes goes with the number of dashes that you get, or with the limit if it
+  refuses, and not with how often the pattern repeats. The pattern itself is always read in full. A
+  dash takes about 400 bytes.
+- Nothing but memory limits how many samples you can ask for.
 
 ## Precision
 - Tolerances and accuracies are distances, in your own units. One fails with `TooFine` if it's less
@@ -138,18 +180,8 @@ curve gives one plain polygon, or if it's closed, an outer one and a clockwise i
 - A coordinate fails with `BadCoordinate` unless it's between -1e100 and 1e100.
 - Where a curve bulges out to a side of its bounds, that side is rounded outward by about 1e-14 of
   the coordinates, so the arch above has a top a hair over 75.
-- Flattening fails with `TooManyPoints` if you'd get more points than `point_limit`, counting a closed
-  path's repeated first one. That's 10,000,000 unless you give another. `TooFine` comes first, which
-  takes one look at each segment. After that, a refusal costs no more than making the limit's worth of
-  points. Strokes only have their own limit.
-- Dashing fails with `:too_many_dashes(limit)`, a case of `BadPattern`, if you'd get more than the
-  limit. That's 1,000,000 unless you give another, and a dash takes about 400 bytes. Dashes that are
-  joined count once. The time that dashing takes goes with the number of dashes that you get, or with
-  the limit if it refuses, and not with how often the pattern repeats. The pattern itself is always
-  read in full.
-- Nothing but memory limits how many samples you can ask for.
 
-## What's proved
+## The proofs in detail
 The true curve is the textbook's formula, worked out in F64. It and the promises about it are in
 src/textbook.stet, and the calls in bezier.stet carry them as claims. They're about the coordinates
 that are read from your points and that are handed to your function to build one. The calls are
@@ -160,6 +192,7 @@ Three things around the proofs are only tested:
 - that `start()`, `end()` and `segments()` read any path back faithfully
 - what a refusal tells you, such as the finest tolerance that would be accepted.
 
+### Up to a size of 1e20
 Rounding grows with a path's *size*, which here means the largest coordinate of any control point. So
 the errors below are fractions of that size. For all but outlines, each axis has a size of its own.
 **These bounds are proved for coordinates up to 1e20.** A size under 1e-20 counts as 1e-20, or for
@@ -181,7 +214,7 @@ splits and sections, one under 1e-40 as 1e-40.
   here is the largest of three: the original's times the scale, the offset's and the placed path's.
 - **`path.point_at`** is the true curve's point, to within 3e-14.
 
-These hold at any size:
+### At any size
 - A path has the coordinates of the points that you gave, in order, apart from those that closing
   moves. It moves just the points that "Precision" says, and only adds a line across a wider gap. It
   never pulls apart two neighboring points that were at the same place.
@@ -213,13 +246,13 @@ These hold at any size:
 - Every position that a ruler gives is on the path.
 - No index goes out of range, apart from those that are checked at run time, as below.
 
-## What's checked at run time
+### What's checked at run time
 The proofs are about calls that return. A few internal assumptions are checked on every call, and
 panic if they fail. The main ones are that halving reaches any tolerance or accuracy that was accepted
 for an outline, a length or a nearest point, and that a ruler's table covers its path.
 
-## What's only tested
-- Lengths, distances, samples, directions, nearest points and the placing of dashes are compared with
+## The tests in detail
+- Lengths, distances, samples, directions, nearest points and where dashes lie are compared with
   known answers and with a slow textbook model, on generated paths that are full of cusps, loops and
   segments of no length.
 - So are outlines, bounds, splits and sections, with about 2e-14 allowed for rounding, which is much
