@@ -1,4 +1,3 @@
-import arrays
 import vectors { vec3 }
 import ./curve { Curve, Vector }
 import ./placing
@@ -9,7 +8,7 @@ fn Corner.vector(self) -> Vector { vec3(F64(@x), F64(@y), 0.0) }
 
 // A cubic through the first four corners, and then a quadratic through the fifth to the end.
 fn two_curves(corners: [Corner; 5], end: Corner) -> List<Curve> {
-  [a, b, c, d, e] = arrays.map(corners, corner => corner.vector())
+  [a, b, c, d, e] = corners.map(corner => corner.vector()) else panic("five corners")
   [:cubic(a, b, c, d), :quadratic(d, e, end.vector())]
 }
 
